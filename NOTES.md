@@ -1,0 +1,30 @@
+# Notes
+
+## Open questions about the spec
+Each has the answer that the program uses for now.
+
+- **May a waiver let two circles overlap?** No. It lowers the clearance for one pair, to a figure
+  that the harbormaster names, and that's always above zero. An overlap stays listed as a hazard.
+- **Is a change held if it eases a hazard, but doesn't end it?** No, or an owner couldn't take in
+  some chain after a diver had found a collision. Crowding holds a change only if the circle grows,
+  grounding only if the draft deepens, and a short chain only if it's shortened. A new boat is held
+  for any of them.
+- **Are the harbormaster's edits proposals?** No. Depths, the tide and the clearances are always
+  recorded, as a diver's position is, and the hazards that they reveal are listed.
+- **Grows from what?** From the chart just before the edit, at either high or low water. So a circle
+  that shrinks and then grows back ends its waivers too.
+- **Is a held proposal accepted by itself once there's room?** No, since the gear in the water
+  wouldn't change with it. The owner sends it again, or the harbormaster accepts it.
+- **Which depth counts?** A mooring has one, and the bottom is taken to be flat across its circle.
+- **Who may see the chart?** Anyone who signs up, and sign-up is open.
+
+## What must always hold
+1. No accepted change lets my boat swing into a neighbor's, or crowds one without a waiver. That
+   includes two changes that are each safe alone.
+2. No accepted change puts my boat on the bottom at low tide, or on a chain that's too short for
+   high tide.
+3. When I'm told the longest workable chain, it works, and no longer one does. If I'm told of none,
+   there is none.
+4. A position that I measured as a diver is always recorded, even when it reveals a collision.
+5. A waiver lapses when either boat's circle grows, whoever's edit made it grow.
+6. Nobody else's edit undoes mine, and nobody edits a field that isn't theirs.
