@@ -1,0 +1,12 @@
+// The chart's measurements. All are in feet, and exact to a tenth, so no rule depends on how a
+// float was rounded. The ranges are far beyond any harbor's, and keep the squares from overflowing.
+import json { Json }
+
+pub type Feet = Decimal(1)
+
+pub type Coordinate = Feet where -100_000 <= it <= 100_000
+pub type Depth = Feet where 0 <= it <= 500
+
+// Measured from a point that the harbor chooses.
+pub data Position { east: Coordinate, north: Coordinate }
+pub Position is Json

@@ -1,0 +1,30 @@
+// The stored data, and the rules that are checked before any change to it is saved.
+import server/saved_state { Tx }
+import server/store
+import ./access
+import ./chart { Chart }
+
+pub type State { pub chart: Chart = Chart() }
+pub State is store.Tables
+
+pub const database = saved_state.Database<State>.new()
+
+pub const max_moorings = 3_000
+
+pub State is saved_state.Stored {
+  keeps_members = true
+
+  fn rules(before: State, after: State, edit tx: Tx) {
+    Chart { moorings } = after.chart  // A new table won't compile until it's listed here.
+
+    within_rights =
+      moorings.all_changes(before.chart.moorings, (_, _, _) => access.is_harbormaster(tx))
+    tx.guard_rule("nobody edits a field that isn't theirs", within_rights)
+
+    tx.guard_rule(
+      "the chart has at most 3,000 moorings",
+      moorings.size() <= max_moorings,
+      message: "The chart is full.",
+    )
+  }
+}
