@@ -6,6 +6,13 @@ pub type Feet = Decimal(1)
 
 pub type Coordinate = Feet where -100_000 <= it <= 100_000
 pub type Depth = Feet where 0 <= it <= 500
+pub type TideRange = Feet where 0 <= it <= 60
+pub type Chain = Feet where 0.1 <= it <= 2_000
+pub type BoatLength = Feet where 0.1 <= it <= 500
+pub type Draft = Feet where 0.1 <= it <= 50
+
+// It's never zero, so whatever keeps its clearance doesn't touch.
+pub type Clearance = Feet where 0.1 <= it <= 500
 
 // Measured from a point that the harbor chooses.
 pub data Position { east: Coordinate, north: Coordinate }
