@@ -1,16 +1,35 @@
 // The chart, and every edit of it. Other modules can read its tables, but can't write them.
+import error
 import server/store
 import ./feet { Depth, Position }
+import ./harbor { Harbor, starting_harbor }
 import ./mooring { Mooring, Number }
 
-pub type Chart { pub readonly moorings: store.Table<Int, Mooring> = store.Table() }
+pub type Chart {
+  pub readonly harbor: Harbor = starting_harbor,
+  pub readonly moorings: store.Table<Number, Mooring> = store.Table(),
+}
+
 pub Chart is store.Tables { may edit }
 
 pub fn Chart.new() -> Chart { Chart {} }
+
+// Fails with 404 if there's no such mooring, as does each edit of one.
+pub fn Chart.mooring(self, number: Number) -> Mooring { error.found(@moorings.get(number)) }
 
 // Returns false if the number is taken.
 pub fn Chart.add_mooring(edit self, number: Number, anchor: Position, depth: Depth) -> Bool {
   if @moorings.has(number) { return false }
   @moorings.insert(number, Mooring { anchor, depth })
   true
+}
+
+pub fn Chart.set_harbor(edit self, harbor: Harbor) { @harbor = harbor }
+
+pub fn Chart.set_depth(edit self, number: Number, depth: Depth) {
+  @moorings.put(number, Mooring { ..@mooring(number), depth })
+}
+
+pub fn Chart.set_owner(edit self, number: Number, owner: Text?) {
+  @moorings.put(number, Mooring { ..@mooring(number), owner })
 }

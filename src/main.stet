@@ -10,11 +10,13 @@ import server/members
 import server/saved_state
 import ./access { Role }
 import ./accounts
+import ./harbor_routes
 import ./mooring_routes
 import ./state { database }
 
 fn add_routes(edit router: http.Router<Text>) {
   accounts.add_routes(edit router)
+  harbor_routes.add_routes(edit router)
   mooring_routes.add_routes(edit router)
   router.health("/healthz", () => true)
 }

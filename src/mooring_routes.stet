@@ -1,14 +1,33 @@
 // The routes that read the moorings, and those by which the harbormaster keeps them.
 import error
 import json { Json }
-import server/http { Created, Reply, Request, Response }
+import server/http { Created, Reply, Request, Response, SignedIn }
 import server/verbs { Verbs }
 import ./access { Harbormaster }
 import ./feet { Depth, Position }
 import ./mooring { Number }
 import ./state { database }
+import ./views { MooringView, Page, Paging }
 
-pub fn add_routes(edit router: http.Router<Text>) { router.write("POST /moorings", add) }
+pub fn add_routes(edit router: http.Router<Text>) {
+  router.read("GET /moorings", list)
+  router.read("GET /moorings/:number", show)
+  router.write("POST /moorings", add)
+  router.write("PATCH /moorings/:number", change)
+}
+
+fn list(_: SignedIn<Text>, request: Request, paging: Paging) -> Page<MooringView> {
+  database.read(request, state => {
+    rows = state.chart.moorings.all()
+    views.page(
+      rows.page(paging.from, paging.limit, (number, _) => views.mooring(state.chart, number))
+    )
+  })
+}
+
+fn show(_: SignedIn<Text>, request: Request, number: Number) -> MooringView {
+  database.read(request, state => views.mooring(state.chart, number))
+}
 
 data NewMooring is Json { number: Number, anchor: Position, depth: Depth }
 
@@ -18,6 +37,29 @@ fn add(caller: Harbormaster, request: Request, new: NewMooring) -> Response {
       fail error.conflict("another mooring has that number", code: "number_taken")
     }
 
-    Created(new).respond()
+    Created(views.mooring(state.chart, new.number)).respond()
+  })
+}
+
+// A null owner leaves the mooring with none.
+data MooringChanges is Json { depth: Depth?, owner: Text?? }
+
+fn change(
+  caller: Harbormaster,
+  request: Request,
+  number: Number,
+  changes: MooringChanges,
+) -> Response {
+  database.write(request, caller, (state, tx) => {
+    if changes.depth is some(depth) { state.chart.set_depth(number, depth) }
+    if changes.owner is some(owner) {
+      if owner is some(id) and tx.members.get(id) is none {
+        fail error.bad_request("the owner isn't a member", code: "no_such_member")
+      }
+
+      state.chart.set_owner(number, owner)
+    }
+
+    http.json_of(200, views.mooring(state.chart, number))
   })
 }

@@ -1,5 +1,5 @@
 import server/scenarios { anonymous, kill, start }
-import ./scenes { add_mooring, harbormaster, sign_up, with_server }
+import ./scenes { add_mooring, harbormaster, set_owner, sign_up, with_server }
 
 with scenarios
 
@@ -32,5 +32,31 @@ test "a measurement that's out of range, or finer than a tenth, is refused" {
     ] {
       expect hal.post("/moorings", body).status() == 400
     }
+  })
+}
+
+test "the harbormaster edits one field and leaves the others" {
+  with_server(() => {
+    (hal, ann) = (harbormaster(), sign_up("ann"))
+    _ = add_mooring(hal, 1, east: 0)
+    expect set_owner(hal, 1, ann.id).status() == 200
+    expect hal.patch("/moorings/1", `{"depth":12.5}`).text_at("owner") == ann.id
+    expect ann.client.patch("/moorings/1", `{"depth":40}`).status() == 403
+    expect hal.patch("/moorings/1", `{"depth":40,"owner":"nobody"}`).status() == 400
+    expect hal.patch("/moorings/2", `{"depth":40}`).status() == 404
+    expect hal.patch("/moorings/1", `{"owner":null}`).json_at("owner") == "null"
+    expect ann.client.get("/moorings/1").json_at("depth") == "12.5"
+  })
+}
+
+test "members read the chart a page at a time, in the order of its numbers" {
+  with_server(() => {
+    (hal, ann) = (harbormaster(), sign_up("ann").client)
+    for number in [10, 9, 100] { _ = add_mooring(hal, number, east: number) }
+    first = ann.get("/moorings?limit=2")
+    expect first.int_at("items.0.number") == 9 and first.int_at("items.1.number") == 10
+    last = ann.get("/moorings?from={first.text_at("next")}")
+    expect last.int_at("items.0.number") == 100 and last.json_at("next") == "null"
+    expect anonymous().get("/moorings").status() == 401
   })
 }

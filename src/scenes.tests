@@ -27,3 +27,7 @@ pub fn add_mooring(hal: TestClient, number: Int, east: Int) -> Reply {
     json.object().put("number", number).object("anchor", anchor).put("depth", 30).finish(),
   )
 }
+
+pub fn set_owner(hal: TestClient, number: Int, id: Str) -> Reply {
+  hal.patch("/moorings/{number}", json.object().put("owner", id).finish())
+}

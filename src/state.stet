@@ -15,10 +15,10 @@ pub State is saved_state.Stored {
   keeps_members = true
 
   fn rules(before: State, after: State, edit tx: Tx) {
-    Chart { moorings } = after.chart  // A new table won't compile until it's listed here.
+    Chart { harbor, moorings } = after.chart  // A new table won't compile until it's listed here.
 
-    within_rights =
-      moorings.all_changes(before.chart.moorings, (_, _, _) => access.is_harbormaster(tx))
+    within_rights = (harbor == before.chart.harbor or access.is_harbormaster(tx))
+      and moorings.all_changes(before.chart.moorings, (_, _, _) => access.is_harbormaster(tx))
     tx.guard_rule("nobody edits a field that isn't theirs", within_rights)
 
     tx.guard_rule(

@@ -1,0 +1,30 @@
+// What callers are sent. These types are apart from the stored ones, so that a new stored field
+// isn't sent by accident.
+import json { Json }
+import server/http
+import server/store
+import ./chart { Chart }
+import ./feet { Depth, Position }
+import ./mooring { Mooring, Number }
+
+pub data MooringView { number: Number, owner: Text?, anchor: Position, depth: Depth }
+pub MooringView is Json { writes_null = true }
+
+// Fails with 404 if there's no such mooring.
+pub fn mooring(chart: Chart, number: Number) -> MooringView {
+  Mooring { owner, anchor, depth } = chart.mooring(number)
+  MooringView { number, owner, anchor, depth }
+}
+
+pub type PageSize = Int where 1 <= it <= 100
+
+// `from` is the `next` of the page before.
+pub data Paging { from: Text = "", limit: PageSize = 50 }
+pub Paging is http.Query
+
+pub data Page<T> { items: List<T>, next: Text? }
+pub Page<T: Json> is Json { writes_null = true }
+
+pub fn page<T: Owned>(take rows: store.Page<T>) -> Page<T> {
+  Page { items: rows.items, next: rows.next }
+}
