@@ -2,6 +2,7 @@
 import json { Json }
 import server/http
 import server/saved_state { Tx }
+import ./mooring { Mooring }
 
 // Each role may do all that the ones above it in this table may. Accounts store the rank.
 pub table Role | rank: Int {
@@ -16,3 +17,14 @@ pub Role is Json
 pub type Harbormaster = http.Staff<Text>
 
 pub fn is_harbormaster(tx: Tx) -> Bool { tx.role >= Role.harbormaster.rank }
+
+pub fn may_edit_boat(tx: Tx, mooring: Mooring) -> Bool {
+  mooring.owner == tx.user_id or is_harbormaster(tx)
+}
+
+// The routes refuse a caller before this is asked. It's for the day that one of them forgets to.
+pub fn may_change(tx: Tx, before: Mooring?, after: Mooring?) -> Bool {
+  if is_harbormaster(tx) { return true }
+  (some(was), some(now)) = (before, after) else return false
+  now == Mooring { ..was, boat: if may_edit_boat(tx, was) { now.boat } else { was.boat } }
+}

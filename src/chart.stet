@@ -3,7 +3,7 @@ import error
 import server/store
 import ./feet { Depth, Position }
 import ./harbor { Harbor, starting_harbor }
-import ./mooring { Mooring, Number }
+import ./mooring { Boat, Mooring, Number }
 
 pub type Chart {
   pub readonly harbor: Harbor = starting_harbor,
@@ -32,4 +32,12 @@ pub fn Chart.set_depth(edit self, number: Number, depth: Depth) {
 
 pub fn Chart.set_owner(edit self, number: Number, owner: Text?) {
   @moorings.put(number, Mooring { ..@mooring(number), owner })
+}
+
+pub fn Chart.set_boat(edit self, number: Number, boat: Boat) {
+  @moorings.put(number, Mooring { ..@mooring(number), boat })
+}
+
+pub fn Chart.remove_boat(edit self, number: Number) {
+  @moorings.put(number, Mooring { ..@mooring(number), boat: none })
 }

@@ -10,6 +10,7 @@ import server/members
 import server/saved_state
 import ./access { Role }
 import ./accounts
+import ./boat_routes
 import ./harbor_routes
 import ./mooring_routes
 import ./state { database }
@@ -18,6 +19,7 @@ fn add_routes(edit router: http.Router<Text>) {
   accounts.add_routes(edit router)
   harbor_routes.add_routes(edit router)
   mooring_routes.add_routes(edit router)
+  boat_routes.add_routes(edit router)
   router.health("/healthz", () => true)
 }
 

@@ -1,11 +1,63 @@
-// One mooring, as the chart records it.
-import ./feet { Depth, Position }
+// One mooring, as the chart records it, and what follows from its own fields.
+import json { Json }
+import ./feet { BoatLength, Chain, Depth, Draft, Position }
+import ./harbor { Harbor }
+import ./swing { Circle, Radius, Water, radius }
 
 // The number that's painted on the buoy.
 pub type Number = Int where 1 <= it <= 99_999
 
-pub data Mooring {
-  anchor: Position,
-  depth: Depth,         // at low water
-  owner: Text? = none,  // a member's id
+pub type BoatName = Text where 1 <= it.size <= 200
+
+// A boat and its gear. The chain is all that runs from the anchor to the bow.
+pub data Boat { name: BoatName, length: BoatLength, draft: Draft, chain: Chain }
+
+// `depth` is at low water, and `owner` is a member's id.
+pub data Mooring { anchor: Position, depth: Depth, owner: Text? = none, boat: Boat? = none }
+
+// The radii of a boat's circles.
+pub data Swing { low_water: Radius, high_water: Radius }
+
+pub fn Mooring.high_water(self, harbor: Harbor) -> Water { @depth + harbor.tide_range }
+
+pub fn Mooring.swing(self, harbor: Harbor) -> Swing? {
+  Boat { chain, length, .. } = try @boat
+  Swing {
+    low_water: radius(chain, length, @depth),
+    high_water: radius(chain, length, @high_water(harbor)),
+  }
+}
+
+// The circle at low water, which holds the circle at every other tide.
+pub fn Mooring.circle(self) -> Circle? {
+  Boat { chain, length, .. } = try @boat
+  Circle { center: @anchor, radius: radius(chain, length, @depth) }
+}
+
+// The fields that an owner sent. Only these are changed, so that they merge with other edits.
+pub data BoatChanges {
+  name: BoatName? = none,
+  length: BoatLength? = none,
+  draft: Draft? = none,
+  chain: Chain? = none,
+}
+
+pub BoatChanges is Json { null_is_none = false }
+
+// Returns none if there's no boat yet, and a field is left out.
+pub fn BoatChanges.applied_to(self, boat: Boat?) -> Boat? {
+  claim if boat is some(was) {
+    result is some(now)
+      and now.name == (@name else was.name)
+      and now.length == (@length else was.length)
+      and now.draft == (@draft else was.draft)
+      and now.chain == (@chain else was.chain)
+  }
+
+  Boat {
+    name: try (@name else boat?.name),
+    length: try (@length else boat?.length),
+    draft: try (@draft else boat?.draft),
+    chain: try (@chain else boat?.chain),
+  }
 }

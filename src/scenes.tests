@@ -31,3 +31,15 @@ pub fn add_mooring(hal: TestClient, number: Int, east: Int) -> Reply {
 pub fn set_owner(hal: TestClient, number: Int, id: Str) -> Reply {
   hal.patch("/moorings/{number}", json.object().put("owner", id).finish())
 }
+
+// In 30 feet of water, its circle's radius is 60 feet at low water and 50 at high.
+pub const boat = `{"name":"Tern","length":20,"draft":4,"chain":50}`
+
+// Signs up an owner, and gives them a new mooring with that boat on it.
+pub fn moor(hal: TestClient, name: Str, number: Int, east: Int) -> TestClient {
+  owner = sign_up(name)
+  expect add_mooring(hal, number, east).status() == 201
+  expect set_owner(hal, number, owner.id).status() == 200
+  expect owner.client.patch("/moorings/{number}/boat", boat).status() == 200
+  owner.client
+}

@@ -18,7 +18,10 @@ pub State is saved_state.Stored {
     Chart { harbor, moorings } = after.chart  // A new table won't compile until it's listed here.
 
     within_rights = (harbor == before.chart.harbor or access.is_harbormaster(tx))
-      and moorings.all_changes(before.chart.moorings, (_, _, _) => access.is_harbormaster(tx))
+      and moorings.all_changes(
+        before.chart.moorings,
+        (_, was, now) => access.may_change(tx, was, now),
+      )
     tx.guard_rule("nobody edits a field that isn't theirs", within_rights)
 
     tx.guard_rule(

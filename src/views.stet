@@ -4,16 +4,37 @@ import json { Json }
 import server/http
 import server/store
 import ./chart { Chart }
-import ./feet { Depth, Position }
-import ./mooring { Mooring, Number }
+import ./feet { Depth, Feet, Position }
+import ./mooring { Boat, Number, Swing }
 
-pub data MooringView { number: Number, owner: Text?, anchor: Position, depth: Depth }
+pub data BoatView is Json { name: Text, length: Feet, draft: Feet, chain: Feet }
+
+fn boat_view(boat: Boat) -> BoatView {
+  BoatView { name: boat.name, length: boat.length, draft: boat.draft, chain: boat.chain }
+}
+
+pub data MooringView {
+  number: Number,
+  owner: Text?,
+  anchor: Position,
+  depth: Depth,
+  boat: BoatView?,
+  swing: Swing?,
+}
+
 pub MooringView is Json { writes_null = true }
 
 // Fails with 404 if there's no such mooring.
 pub fn mooring(chart: Chart, number: Number) -> MooringView {
-  Mooring { owner, anchor, depth } = chart.mooring(number)
-  MooringView { number, owner, anchor, depth }
+  row = chart.mooring(number)
+  MooringView {
+    number,
+    owner: row.owner,
+    anchor: row.anchor,
+    depth: row.depth,
+    boat: row.boat.map(boat_view),
+    swing: row.swing(chart.harbor),
+  }
 }
 
 pub type PageSize = Int where 1 <= it <= 100
