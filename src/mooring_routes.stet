@@ -12,6 +12,7 @@ import ./views { MooringView, Page, Paging }
 pub fn add_routes(edit router: http.Router<Text>) {
   router.read("GET /moorings", list)
   router.read("GET /moorings/:number", show)
+  router.read("GET /hazards", list_at_risk)
   router.write("POST /moorings", add)
   router.write("PATCH /moorings/:number", change)
 }
@@ -22,6 +23,15 @@ fn list(_: SignedIn<Text>, request: Request, paging: Paging) -> Page<MooringView
     views.page(
       rows.page(paging.from, paging.limit, (number, _) => views.mooring(state.chart, number))
     )
+  })
+}
+
+fn list_at_risk(_: SignedIn<Text>, request: Request, paging: Paging) -> Page<MooringView> {
+  database.read(request, state => {
+    views.page(state.chart.moorings.all().page(paging.from, paging.limit, (number, _) => {
+      view = views.mooring(state.chart, number)
+      if view.hazards.is_empty() { none } else { some(view) }
+    }))
   })
 }
 

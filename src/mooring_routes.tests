@@ -1,5 +1,5 @@
-import server/scenarios { anonymous, kill, start }
-import ./scenes { add_mooring, harbormaster, set_owner, sign_up, with_server }
+import server/scenarios { TestClient, anonymous, kill, start }
+import ./scenes { add_mooring, harbormaster, moor, set_owner, sign_up, with_server }
 
 with scenarios
 
@@ -58,5 +58,38 @@ test "members read the chart a page at a time, in the order of its numbers" {
     last = ann.get("/moorings?from={first.text_at("next")}")
     expect last.int_at("items.0.number") == 100 and last.json_at("next") == "null"
     expect anonymous().get("/moorings").status() == 401
+  })
+}
+
+test "a shallower depth is recorded, and both boats that it crowds are listed" {
+  with_server(() => {
+    hal = harbormaster()
+    ann = moor(hal, "ann", 1, east: 0)
+    _ = moor(hal, "bo", 2, east: 130)  // This leaves exactly the clearance.
+    _ = moor(hal, "cy", 3, east: 1_000)
+    expect ann.get("/hazards").int_at("items.size") == 0
+
+    changed = hal.patch("/moorings/1", `{"depth":14}`)
+    expect changed.json_at("hazards.crowding") == `[{"neighbor":2,"gap":2.0,"needed":10.0}]`
+    at_risk = ann.get("/hazards")
+    expect at_risk.int_at("items.size") == 2
+    expect at_risk.json_at("items.1.hazards.crowding") == `[{"neighbor":1,"gap":2.0,"needed":10.0}]`
+  })
+}
+
+fn hazards_at(hal: TestClient, depth: Str) -> Text {
+  hal.patch("/moorings/1", "\{\"depth\":{depth}}").json_at("hazards")
+}
+
+test "a keel that's too near the bottom is a hazard, and so is a chain that high water outgrows" {
+  with_server(() => {
+    hal = harbormaster()
+    _ = moor(hal, "ann", 1, east: 0)
+    expect hazards_at(hal, "5") == `{"crowding":[],"grounding":null,"short_chain":null}`
+    expect hazards_at(hal, "4.9")
+      == `{"crowding":[],"grounding":{"under_keel":0.9,"needed":1.0},"short_chain":null}`
+    expect hazards_at(hal, "40") == `{"crowding":[],"grounding":null,"short_chain":null}`
+    expect hazards_at(hal, "40.1")
+      == `{"crowding":[],"grounding":null,"short_chain":{"chain":50.0,"needed":50.1}}`
   })
 }

@@ -5,6 +5,7 @@ import server/http
 import server/store
 import ./chart { Chart }
 import ./feet { Depth, Feet, Position }
+import ./hazards { Hazards }
 import ./mooring { Boat, Number, Swing }
 
 pub data BoatView is Json { name: Text, length: Feet, draft: Feet, chain: Feet }
@@ -20,6 +21,7 @@ pub data MooringView {
   depth: Depth,
   boat: BoatView?,
   swing: Swing?,
+  hazards: Hazards,
 }
 
 pub MooringView is Json { writes_null = true }
@@ -34,6 +36,7 @@ pub fn mooring(chart: Chart, number: Number) -> MooringView {
     depth: row.depth,
     boat: row.boat.map(boat_view),
     swing: row.swing(chart.harbor),
+    hazards: hazards.find(chart, number, row),
   }
 }
 

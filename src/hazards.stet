@@ -1,0 +1,76 @@
+// Finding what's wrong with a mooring. Each function is given the mooring's fields apart from the
+// chart, so it can judge a proposal as well as what's recorded.
+import json { Json }
+import ./chart { Chart }
+import ./feet { Feet }
+import ./harbor { Harbor }
+import ./mooring { Mooring, Number }
+import ./promises
+import ./swing
+
+// The circles overlap if the gap is negative.
+pub data Crowding { neighbor: Number, gap: Feet, needed: Feet }
+pub data Grounding { under_keel: Feet, needed: Feet }
+pub data ShortChain { chain: Feet, needed: Feet }
+
+pub data Hazards { crowding: List<Crowding>, grounding: Grounding?, short_chain: ShortChain? }
+pub Hazards is Json { writes_null = true }
+
+pub fn Hazards.is_empty(self) -> Bool {
+  @crowding.is_empty() and @grounding is none and @short_chain is none
+}
+
+pub fn find(chart: Chart, number: Number, mooring: Mooring) -> Hazards {
+  claim result.is_empty() == promises.is_safe(chart, number, mooring)
+
+  Hazards {
+    crowding: crowding(chart, number, mooring),
+    grounding: grounding(chart.harbor, mooring),
+    short_chain: short_chain(chart.harbor, mooring),
+  }
+}
+
+// The neighbors that are too close at low water, when the circles are widest.
+fn crowding(chart: Chart, number: Number, mooring: Mooring) -> List<Crowding> {
+  claim every found in result {
+    promises.would_crowd(chart, number, mooring, found.neighbor)
+      and promises.gap(mooring, chart.moorings.row(found.neighbor)) == found.gap
+  }
+
+  claim every neighbor: Number {
+    if promises.would_crowd(chart, number, mooring, neighbor) {
+      result.any(found => found.neighbor == neighbor)
+    }
+  }
+
+  circle = mooring.circle() else return []
+  var too_close = List<Crowding>()
+  for row in chart.moorings.all() {
+    neighbor = row.key()
+    if neighbor == number { continue }
+    gap = swing.gap(circle, row.value().circle() else continue)
+    needed = chart.harbor.swing_clearance
+    if gap < needed { too_close.push(Crowding { neighbor, gap, needed }) }
+  }
+
+  too_close
+}
+
+fn grounding(harbor: Harbor, mooring: Mooring) -> Grounding? {
+  claim (result is not none) == promises.is_too_shallow(harbor, mooring)
+
+  under_keel = mooring.depth - (try mooring.boat).draft
+  if under_keel < harbor.keel_clearance {
+    Grounding { under_keel, needed: harbor.keel_clearance }
+  } else {
+    none
+  }
+}
+
+// A chain that can't reach the surface would pull the bow under, or lift the anchor.
+fn short_chain(harbor: Harbor, mooring: Mooring) -> ShortChain? {
+  claim (result is not none) == promises.is_too_short(harbor, mooring)
+
+  (chain, needed) = ((try mooring.boat).chain, mooring.high_water(harbor))
+  if chain < needed { ShortChain { chain, needed } } else { none }
+}

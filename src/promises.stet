@@ -1,0 +1,37 @@
+// The words in which the claims state the rules of NOTES.md. None of this is built into the
+// program, and the code that it judges doesn't call it.
+import ./chart { Chart }
+import ./feet { Feet }
+import ./harbor { Harbor }
+import ./mooring { Mooring, Number }
+import ./swing
+
+// The open water between two boats' circles at low water, or none unless both are there.
+pub spec fn gap(first: Mooring?, second: Mooring?) -> Feet? {
+  (a, b) = (try first, try second)
+  (boat_a, boat_b) = (try a.boat, try b.boat)
+  swing.distance(a.anchor, b.anchor)
+    - swing.radius(boat_a.chain, boat_a.length, a.depth)
+    - swing.radius(boat_b.chain, boat_b.length, b.depth)
+}
+
+// Whether the mooring with this number would crowd that neighbor, if it had these fields.
+pub spec fn would_crowd(chart: Chart, number: Number, mooring: Mooring, neighbor: Number) -> Bool {
+  neighbor != number
+    and gap(mooring, chart.moorings.row(neighbor)) is some(room)
+    and room < chart.harbor.swing_clearance
+}
+
+pub spec fn is_too_shallow(harbor: Harbor, mooring: Mooring) -> Bool {
+  mooring.boat is some(boat) and boat.draft + harbor.keel_clearance > mooring.depth
+}
+
+pub spec fn is_too_short(harbor: Harbor, mooring: Mooring) -> Bool {
+  mooring.boat is some(boat) and boat.chain < mooring.depth + harbor.tide_range
+}
+
+pub spec fn is_safe(chart: Chart, number: Number, mooring: Mooring) -> Bool {
+  not is_too_shallow(chart.harbor, mooring)
+    and not is_too_short(chart.harbor, mooring)
+    and every neighbor: Number { not would_crowd(chart, number, mooring, neighbor) }
+}
