@@ -1,16 +1,24 @@
 // The routes by which owners keep their boats and gear up to date.
 import error
+import json { Json }
 import server/http { Request, Response, SignedIn }
 import server/verbs { Verbs }
 import ./access
+import ./hazards { Hazards }
 import ./mooring { BoatChanges, Number }
+import ./review
 import ./state { database }
-import ./views
+import ./views { MooringView }
 
 pub fn add_routes(edit router: http.Router<Text>) {
   router.write("PATCH /moorings/:number/boat", change)
   router.write("DELETE /moorings/:number/boat", remove)
 }
+
+data Held { hazards: Hazards }
+
+type Outcome = accepted(MooringView) | held(Held)
+Outcome is Json { tag = :member("status") }
 
 fn change(
   caller: SignedIn<Text>,
@@ -25,8 +33,13 @@ fn change(
       "a new boat needs a name, a length, a draft and a chain",
       code: "incomplete_boat",
     )
-    state.chart.set_boat(number, boat)
-    http.json_of(200, views.mooring(state.chart, number))
+    if state.chart.propose(number, boat) {
+      return http.json_of(200, Outcome.accepted(views.mooring(state.chart, number)))
+    }
+
+    http.json_of(202, Outcome.held(Held {
+      hazards: review.objections(state.chart, number, mooring, boat),
+    }))
   })
 }
 

@@ -1,3 +1,4 @@
+import tasks
 import server/scenarios
 import ./scenes { boat, harbormaster, moor, sign_up, with_server }
 
@@ -36,5 +37,60 @@ test "an owner edits only their own boat, and none of the mooring's other fields
     expect ann.patch("/moorings/1/boat", `{"depth":45}`).status() == 400
     expect ann.patch("/moorings/1/boat", `{"chain":null}`).status() == 400
     expect ann.patch("/moorings/2/boat", boat).status() == 404
+  })
+}
+
+test "a change that crowds a neighbor is held, and the chart stays as it was" {
+  with_server(() => {
+    hal = harbormaster()
+    ann = moor(hal, "ann", 1, east: 0)
+    _ = moor(hal, "bo", 2, east: 135)
+    before = ann.get("/moorings").body
+
+    held = ann.patch("/moorings/1/boat", `{"name":"Puffin","length":25.1}`)
+    expect held.status() == 202 and held.text_at("status") == "held"
+    expect held.json_at("hazards.crowding") == `[{"neighbor":2,"gap":9.9,"needed":10.0}]`
+    expect ann.get("/moorings").body == before
+    expect ann.patch("/moorings/1/boat", `{"length":25}`).text_at("status") == "accepted"
+  })
+}
+
+test "a change that would touch bottom, or leave the chain short, is held" {
+  with_server(() => {
+    ann = moor(harbormaster(), "ann", 1, east: 0)
+    expect ann.patch("/moorings/1/boat", `{"draft":29.1}`).json_at("hazards.grounding.under_keel")
+      == "0.9"
+    expect ann.patch("/moorings/1/boat", `{"chain":39.9}`).json_at("hazards.short_chain.needed")
+      == "40.0"
+    expect ann.patch("/moorings/1/boat", `{"draft":29,"chain":40}`).status() == 200
+  })
+}
+
+test "a boat that has hazards may be changed in ways that make them no worse" {
+  with_server(() => {
+    hal = harbormaster()
+    ann = moor(hal, "ann", 1, east: 0)
+    _ = moor(hal, "bo", 2, east: 130)
+    _ = hal.patch("/moorings/1", `{"depth":3}`)
+    for body in [`{"name":"Puffin"}`, `{"chain":49}`, `{"draft":3.5}`] {
+      eased = ann.patch("/moorings/1/boat", body)
+      expect eased.status() == 200 and eased.int_at("hazards.crowding.size") == 1
+    }
+
+    expect ann.patch("/moorings/1/boat", `{"chain":49.1}`).status() == 202
+    expect ann.patch("/moorings/1/boat", `{"draft":3.6}`).status() == 202
+  })
+}
+
+test "of two proposals that are safe alone and clash together, just one is accepted" {
+  with_server(() => {
+    hal = harbormaster()
+    owners = [moor(hal, "ann", 1, east: 0), moor(hal, "bo", 2, east: 140)]
+    statuses = simulate(only: [], () => tasks.map_index(2, i => {
+      owners[i].patch("/moorings/{i + 1}/boat", `{"length":28}`).status()
+    }))
+
+    expect statuses.sorted() == [200, 202]
+    expect hal.get("/hazards").int_at("items.size") == 0
   })
 }

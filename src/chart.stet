@@ -4,6 +4,8 @@ import server/store
 import ./feet { Depth, Position }
 import ./harbor { Harbor, starting_harbor }
 import ./mooring { Boat, Mooring, Number }
+import ./promises
+import ./review
 
 pub type Chart {
   pub readonly harbor: Harbor = starting_harbor,
@@ -34,8 +36,24 @@ pub fn Chart.set_owner(edit self, number: Number, owner: Text?) {
   @moorings.put(number, Mooring { ..@mooring(number), owner })
 }
 
-pub fn Chart.set_boat(edit self, number: Number, boat: Boat) {
-  @moorings.put(number, Mooring { ..@mooring(number), boat })
+// The only way that a boat gets on the chart, or is changed. Returns false, and changes nothing, if
+// the proposal has to be held.
+pub fn Chart.propose(edit self, number: Number, boat: Boat) -> Bool {
+  claim if succeeds { promises.does_no_harm(old self, self) }
+
+  // What's safe is accepted, and what's accepted changes only the boat.
+  claim if (old self).moorings.row(number) is some(was) {
+    succeeds
+      and (result or not promises.is_safe(old self, number, Mooring { ..was, boat }))
+      and @moorings.row(number) == if result { Mooring { ..was, boat } } else { was }
+  }
+
+  claim promises.others_are_unchanged(old self, self, number)
+
+  current = @mooring(number)
+  if not review.objections(self, number, current, boat).is_empty() { return false }
+  @moorings.put(number, Mooring { ..current, boat })
+  true
 }
 
 pub fn Chart.remove_boat(edit self, number: Number) {

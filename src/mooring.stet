@@ -28,6 +28,12 @@ pub fn Mooring.swing(self, harbor: Harbor) -> Swing? {
   }
 }
 
+// True if there's a boat, as there was before, and neither of its circles has grown.
+pub fn Mooring.swings_within(self, harbor: Harbor, before: Swing?) -> Bool {
+  (some(now), some(was)) = (@swing(harbor), before) else return false
+  now.low_water <= was.low_water and now.high_water <= was.high_water
+}
+
 // The circle at low water, which holds the circle at every other tide.
 pub fn Mooring.circle(self) -> Circle? {
   Boat { chain, length, .. } = try @boat

@@ -35,3 +35,40 @@ pub spec fn is_safe(chart: Chart, number: Number, mooring: Mooring) -> Bool {
     and not is_too_short(chart.harbor, mooring)
     and every neighbor: Number { not would_crowd(chart, number, mooring, neighbor) }
 }
+
+pub spec fn gap_between(chart: Chart, a: Number, b: Number) -> Feet? {
+  gap(chart.moorings.row(a), chart.moorings.row(b))
+}
+
+pub spec fn is_crowded(chart: Chart, a: Number, b: Number) -> Bool {
+  chart.moorings.row(a) is some(mooring) and would_crowd(chart, a, mooring, b)
+}
+
+// Each hazard that's on the chart afterward was on it before, and is no worse.
+pub spec fn does_no_harm(before: Chart, after: Chart) -> Bool {
+  (every a: Number, b: Number { crowds_no_worse(before, after, a, b) })
+    and every number: Number { rides_no_worse(before, after, number) }
+}
+
+pub spec fn crowds_no_worse(before: Chart, after: Chart, a: Number, b: Number) -> Bool {
+  if is_crowded(after, a, b) {
+    is_crowded(before, a, b)
+      and gap_between(before, a, b) is some(was)
+      and gap_between(after, a, b) is some(now)
+      and now >= was
+  }
+}
+
+pub spec fn rides_no_worse(before: Chart, after: Chart, number: Number) -> Bool {
+  now = after.moorings.row(number) else return true
+  boat = now.boat else return true
+  old_boat = before.moorings.row(number)?.boat
+  (if is_too_shallow(after.harbor, now) { old_boat is some(was) and boat.draft <= was.draft })
+    and (if is_too_short(after.harbor, now) { old_boat is some(was) and boat.chain >= was.chain })
+}
+
+pub spec fn others_are_unchanged(before: Chart, after: Chart, number: Number) -> Bool {
+  after.harbor == before.harbor and every other: Number {
+    other == number or after.moorings.row(other) == before.moorings.row(other)
+  }
+}
