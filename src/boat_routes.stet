@@ -4,6 +4,7 @@ import json { Json }
 import server/http { Request, Response, SignedIn }
 import server/verbs { Verbs }
 import ./access
+import ./feet { Chain }
 import ./hazards { Hazards }
 import ./mooring { BoatChanges, Number }
 import ./review
@@ -15,7 +16,8 @@ pub fn add_routes(edit router: http.Router<Text>) {
   router.write("DELETE /moorings/:number/boat", remove)
 }
 
-data Held { hazards: Hazards }
+data Held { hazards: Hazards, longest_chain: Chain? }
+Held is Json { writes_null = true }
 
 type Outcome = accepted(MooringView) | held(Held)
 Outcome is Json { tag = :member("status") }
@@ -37,9 +39,12 @@ fn change(
       return http.json_of(200, Outcome.accepted(views.mooring(state.chart, number)))
     }
 
-    http.json_of(202, Outcome.held(Held {
+    held = Held {
       hazards: review.objections(state.chart, number, mooring, boat),
-    }))
+      longest_chain: review.longest_chain(state.chart, number, mooring, boat),
+    }
+
+    http.json_of(202, Outcome.held(held))
   })
 }
 

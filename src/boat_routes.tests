@@ -94,3 +94,31 @@ test "of two proposals that are safe alone and clash together, just one is accep
     expect hal.get("/hazards").int_at("items.size") == 0
   })
 }
+
+test "a held proposal is told the longest chain that works with the rest of it" {
+  with_server(() => {
+    hal = harbormaster()
+    ann = moor(hal, "ann", 1, east: 0)
+    _ = moor(hal, "bo", 2, east: 167)
+    _ = moor(hal, "cy", 3, east: -500)
+
+    // The circle may have a radius of 97 feet. That leaves 72 for the chain, which takes 78.
+    expect ann.patch("/moorings/1/boat", `{"length":25,"chain":200}`).json_at("longest_chain")
+      == "78.0"
+    expect ann.patch("/moorings/1/boat", `{"length":25,"chain":78.1}`).status() == 202
+    expect ann.patch("/moorings/1/boat", `{"length":25,"chain":78}`).status() == 200
+  })
+}
+
+test "no chain is offered for a boat that's too long or too deep" {
+  with_server(() => {
+    hal = harbormaster()
+    ann = moor(hal, "ann", 1, east: 0)
+    _ = moor(hal, "bo", 2, east: 130)
+
+    // High water needs 40 feet of chain, which reaches 26.5 at low water.
+    expect ann.patch("/moorings/1/boat", `{"length":33.5}`).json_at("longest_chain") == "40.0"
+    expect ann.patch("/moorings/1/boat", `{"length":33.6}`).json_at("longest_chain") == "null"
+    expect ann.patch("/moorings/1/boat", `{"draft":30}`).json_at("longest_chain") == "null"
+  })
+}

@@ -1,9 +1,9 @@
 // The words in which the claims state the rules of NOTES.md. None of this is built into the
 // program, and the code that it judges doesn't call it.
 import ./chart { Chart }
-import ./feet { Feet }
+import ./feet { Chain, Feet }
 import ./harbor { Harbor }
-import ./mooring { Mooring, Number }
+import ./mooring { Boat, Mooring, Number }
 import ./swing
 
 // The open water between two boats' circles at low water, or none unless both are there.
@@ -34,6 +34,16 @@ pub spec fn is_safe(chart: Chart, number: Number, mooring: Mooring) -> Bool {
   not is_too_shallow(chart.harbor, mooring)
     and not is_too_short(chart.harbor, mooring)
     and every neighbor: Number { not would_crowd(chart, number, mooring, neighbor) }
+}
+
+pub spec fn is_workable(
+  chart: Chart,
+  number: Number,
+  current: Mooring,
+  boat: Boat,
+  chain: Chain,
+) -> Bool {
+  is_safe(chart, number, Mooring { ..current, boat: Boat { ..boat, chain } })
 }
 
 pub spec fn gap_between(chart: Chart, a: Number, b: Number) -> Feet? {

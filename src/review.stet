@@ -1,7 +1,10 @@
 // Judging a boat that an owner proposes, against the chart as it is now.
 import ./chart { Chart }
+import ./feet { Chain, Feet, max_chain }
 import ./hazards { Hazards }
 import ./mooring { Boat, Mooring, Number }
+import ./promises
+import ./swing
 
 // The hazards that hold a proposal. One that's on the chart already, and that the proposal makes no
 // worse, isn't among them, or nobody could take in chain after a collision was found.
@@ -15,4 +18,67 @@ pub fn objections(chart: Chart, number: Number, current: Mooring, boat: Boat) ->
   }
 
   found
+}
+
+// The longest chain on which this boat would have no hazard at all, or none if no length would do.
+pub fn longest_chain(chart: Chart, number: Number, current: Mooring, boat: Boat) -> Chain? {
+  claim if result is some(chain) { promises.is_workable(chart, number, current, boat, chain) }
+  claim every chain: Chain {
+    if promises.is_workable(chart, number, current, boat, chain) {
+      result is some(longest) and chain <= longest
+    }
+  }
+
+  // Past this length, more chain can only add crowding, so the workable lengths are one range.
+  shortest: Chain = max(current.high_water(chart.harbor), 0.1)
+  proof less_chain_is_workable(chart, number, current, boat, shortest)
+  if not works(chart, number, current, boat, shortest) { return none }
+
+  var longest = shortest, too_long: Feet = max_chain + 0.1
+  while too_long - longest > 0.1 {
+    invariant shortest <= longest < too_long <= max_chain + 0.1
+    invariant promises.is_workable(chart, number, current, boat, longest)
+    invariant every chain: Chain {
+      if promises.is_workable(chart, number, current, boat, chain) { chain < too_long }
+    }
+
+    middle: Chain = Feet.units((longest.units + too_long.units) / 2)
+    proof less_chain_is_workable(chart, number, current, boat, middle)
+    if works(chart, number, current, boat, middle) { longest = middle } else { too_long = middle }
+  }
+
+  longest
+}
+
+fn works(chart: Chart, number: Number, current: Mooring, boat: Boat, chain: Chain) -> Bool {
+  claim result == promises.is_workable(chart, number, current, boat, chain)
+
+  hazards.find(chart, number, Mooring { ..current, boat: Boat { ..boat, chain } }).is_empty()
+}
+
+proof fn less_chain_is_workable(
+  chart: Chart,
+  number: Number,
+  current: Mooring,
+  boat: Boat,
+  short: Chain,
+) {
+  require short >= current.depth + chart.harbor.tide_range
+
+  claim every long: Chain {
+    if short <= long and promises.is_workable(chart, number, current, boat, long) {
+      promises.is_workable(chart, number, current, boat, short)
+    }
+  }
+
+  prove every long: Chain {
+    if short <= long {
+      swing.radius(short, boat.length, current.depth)
+        <= swing.radius(long, boat.length, current.depth)
+    }
+  } by {
+    if short <= long {
+      swing.less_chain_never_widens(short, long, boat.length, current.depth)
+    }
+  }
 }
