@@ -2,6 +2,7 @@
 import json { Json }
 import server/http
 import server/saved_state { Tx }
+import server/verbs
 import ./mooring { Mooring }
 
 // Each role may do all that the ones above it in this table may. Accounts store the rank.
@@ -16,6 +17,10 @@ pub Role is Json
 // main makes the harbormaster's rank the server's `staff_role`.
 pub type Harbormaster = http.Staff<Text>
 
+pub type Diver = verbs.HasRole<Text, 1>
+
+pub fn is_diver(tx: Tx) -> Bool { tx.role >= Role.diver.rank }
+
 pub fn is_harbormaster(tx: Tx) -> Bool { tx.role >= Role.harbormaster.rank }
 
 pub fn may_edit_boat(tx: Tx, mooring: Mooring) -> Bool {
@@ -26,5 +31,7 @@ pub fn may_edit_boat(tx: Tx, mooring: Mooring) -> Bool {
 pub fn may_change(tx: Tx, before: Mooring?, after: Mooring?) -> Bool {
   if is_harbormaster(tx) { return true }
   (some(was), some(now)) = (before, after) else return false
-  now == Mooring { ..was, boat: if may_edit_boat(tx, was) { now.boat } else { was.boat } }
+  anchor = if is_diver(tx) { now.anchor } else { was.anchor }
+  boat = if may_edit_boat(tx, was) { now.boat } else { was.boat }
+  now == Mooring { ..was, anchor, boat }
 }

@@ -1,11 +1,17 @@
-// Signing up and logging in.
+// Signing up, logging in, and naming the divers.
+import json { Json }
 import server/http { Anyone, NoLimit, Request, Response, SignedIn }
 import server/members
 import server/verbs { Verbs }
+import ./access { Harbormaster, Role }
 import ./state { database }
+import ./views { Page, Paging }
 
 pub fn add_routes(edit router: http.Router<Text>) {
   router.write("POST /logout", log_out)
+  router.read("GET /members", list)
+  router.write("PUT /divers/:id", add_diver)
+  router.write("DELETE /divers/:id", remove_diver)
 
   // These hash a password, so they get a longer time limit.
   router.with(members.slow, group => {
@@ -25,4 +31,31 @@ fn log_in(_: Anyone<NoLimit>, request: Request) -> Response {
 
 fn log_out(caller: SignedIn<Text>, request: Request) -> Response {
   members.log_out(request, caller, database)
+}
+
+data MemberView is Json { id: Text, name: Text, role: Role }
+
+fn list(_: Harbormaster, paging: Paging) -> Page<MemberView> {
+  found = database.members().list(paging.from, paging.limit)
+  items = found.items.map(member => {
+    role = Role.all.first_where(known => known.rank == member.role) else panic("an unknown role")
+    MemberView { id: member.id, name: member.name, role }
+  })
+
+  Page { items, next: found.next }
+}
+
+fn add_diver(caller: Harbormaster, request: Request, id: Str) -> Response {
+  set_role(caller, request, id, :diver)
+}
+
+fn remove_diver(caller: Harbormaster, request: Request, id: Str) -> Response {
+  set_role(caller, request, id, :owner)
+}
+
+fn set_role(caller: Harbormaster, request: Request, id: Str, role: Role) -> Response {
+  database.write(request, caller, (_, tx) => {
+    members.set_role(edit tx, id, role.rank, members.as_staff(caller), database)
+    http.empty(204)
+  })
 }

@@ -3,13 +3,14 @@ import error
 import server/store
 import ./feet { Depth, Position }
 import ./harbor { Harbor, starting_harbor }
-import ./mooring { Boat, Mooring, Number }
+import ./mooring { Boat, Mooring, Number, Survey }
 import ./promises
 import ./review
 
 pub type Chart {
   pub readonly harbor: Harbor = starting_harbor,
   pub readonly moorings: store.Table<Number, Mooring> = store.Table(),
+  pub readonly surveys: store.Table<(Number, Text), Survey> = store.Table(),
 }
 
 pub Chart is store.Tables { may edit }
@@ -58,4 +59,19 @@ pub fn Chart.propose(edit self, number: Number, boat: Boat) -> Bool {
 
 pub fn Chart.remove_boat(edit self, number: Number) {
   @moorings.put(number, Mooring { ..@mooring(number), boat: none })
+}
+
+// `id` is new, and later than any other survey's.
+pub fn Chart.record_survey(edit self, number: Number, id: Text, survey: Survey) {
+  // Nothing about the chart can refuse it, and it moves only that anchor.
+  claim if (old self).moorings.row(number) is some(was) {
+    succeeds
+      and @moorings.row(number) == Mooring { ..was, anchor: survey.anchor }
+      and @surveys.row((number, id)) == survey
+  }
+
+  claim promises.others_are_unchanged(old self, self, number)
+
+  @moorings.put(number, Mooring { ..@mooring(number), anchor: survey.anchor })
+  @surveys.insert((number, id), survey)
 }

@@ -14,12 +14,14 @@ import ./boat_routes
 import ./harbor_routes
 import ./mooring_routes
 import ./state { database }
+import ./survey_routes
 
 fn add_routes(edit router: http.Router<Text>) {
   accounts.add_routes(edit router)
   harbor_routes.add_routes(edit router)
   mooring_routes.add_routes(edit router)
   boat_routes.add_routes(edit router)
+  survey_routes.add_routes(edit router)
   router.health("/healthz", () => true)
 }
 

@@ -15,6 +15,9 @@ pub data Boat { name: BoatName, length: BoatLength, draft: Draft, chain: Chain }
 // `depth` is at low water, and `owner` is a member's id.
 pub data Mooring { anchor: Position, depth: Depth, owner: Text? = none, boat: Boat? = none }
 
+// Where a diver found an anchor. `diver` is a member's id.
+pub data Survey { anchor: Position, diver: Text, recorded_at: Moment }
+
 // The radii of a boat's circles.
 pub data Swing { low_water: Radius, high_water: Radius }
 

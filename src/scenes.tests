@@ -43,3 +43,14 @@ pub fn moor(hal: TestClient, name: Str, number: Int, east: Int) -> TestClient {
   expect owner.client.patch("/moorings/{number}/boat", boat).status() == 200
   owner.client
 }
+
+pub fn new_diver(hal: TestClient, name: Str) -> Person {
+  diver = sign_up(name)
+  expect hal.put("/divers/{diver.id}", "").status() == 204
+  diver
+}
+
+pub fn survey(diver: TestClient, number: Int, east: Int) -> Reply {
+  anchor = json.object().put("east", east).put("north", 0)
+  diver.post("/moorings/{number}/surveys", json.object().object("anchor", anchor).finish())
+}

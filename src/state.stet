@@ -15,7 +15,8 @@ pub State is saved_state.Stored {
   keeps_members = true
 
   fn rules(before: State, after: State, edit tx: Tx) {
-    Chart { harbor, moorings } = after.chart  // A new table won't compile until it's listed here.
+    // A new table won't compile until it's listed here.
+    Chart { harbor, moorings, surveys } = after.chart
 
     within_rights = (harbor == before.chart.harbor or access.is_harbormaster(tx))
       and moorings.all_changes(
@@ -23,6 +24,15 @@ pub State is saved_state.Stored {
         (_, was, now) => access.may_change(tx, was, now),
       )
     tx.guard_rule("nobody edits a field that isn't theirs", within_rights)
+
+    surveys_are_charted = surveys.all_changes(before.chart.surveys, ((number, _), was, now) => {
+      was is none
+        and now is some(survey)
+        and access.is_diver(tx)
+        and moorings.get(number)?.anchor == survey.anchor
+    })
+
+    tx.guard_rule("a diver's survey is charted, and is never changed", surveys_are_charted)
 
     tx.guard_rule(
       "the chart has at most 3,000 moorings",
