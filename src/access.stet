@@ -1,4 +1,5 @@
 // Who may do what. Every member may read the whole chart.
+import error
 import json { Json }
 import server/http
 import server/saved_state { Tx }
@@ -25,6 +26,10 @@ pub fn is_harbormaster(tx: Tx) -> Bool { tx.role >= Role.harbormaster.rank }
 
 pub fn may_edit_boat(tx: Tx, mooring: Mooring) -> Bool {
   mooring.owner == tx.user_id or is_harbormaster(tx)
+}
+
+pub fn check_may_edit_boat(tx: Tx, mooring: Mooring) {
+  if not may_edit_boat(tx, mooring) { fail error.forbidden(code: "not_your_mooring") }
 }
 
 // The routes refuse a caller before this is asked. It's for the day that one of them forgets to.

@@ -3,7 +3,7 @@ import error
 import server/store
 import ./feet { Depth, Position }
 import ./harbor { Harbor, starting_harbor }
-import ./mooring { Boat, Mooring, Number, Survey }
+import ./mooring { Boat, BoatChanges, Mooring, Number, Proposal, Survey }
 import ./promises
 import ./review
 
@@ -11,6 +11,7 @@ pub type Chart {
   pub readonly harbor: Harbor = starting_harbor,
   pub readonly moorings: store.Table<Number, Mooring> = store.Table(),
   pub readonly surveys: store.Table<(Number, Text), Survey> = store.Table(),
+  pub readonly held: store.Table<Number, Proposal> = store.Table(),
 }
 
 pub Chart is store.Tables { may edit }
@@ -34,12 +35,38 @@ pub fn Chart.set_depth(edit self, number: Number, depth: Depth) {
 }
 
 pub fn Chart.set_owner(edit self, number: Number, owner: Text?) {
-  @moorings.put(number, Mooring { ..@mooring(number), owner })
+  current = @mooring(number)
+  if owner != current.owner { @drop_proposal(number) }
+  @moorings.put(number, Mooring { ..current, owner })
 }
 
+// The boat that the mooring would have, with these changes.
+pub fn Chart.proposed_boat(self, number: Number, changes: BoatChanges) -> Boat {
+  changes.applied_to(@mooring(number).boat) else fail error.bad_request(
+    "a new boat needs a name, a length, a draft and a chain",
+    code: "incomplete_boat",
+  )
+}
+
+// Returns true if the proposal was accepted, and false if it was held.
+pub fn Chart.propose(edit self, number: Number, proposal: Proposal) -> Bool {
+  if not @try_boat(number, @proposed_boat(number, proposal.changes)) {
+    @held.put(number, proposal)
+    return false
+  }
+
+  if @held.get(number) is some(earlier) and earlier.changes.overlaps(proposal.changes) {
+    @drop_proposal(number)
+  }
+
+  true
+}
+
+pub fn Chart.drop_proposal(edit self, number: Number) { @held.remove(number) }
+
 // The only way that a boat gets on the chart, or is changed. Returns false, and changes nothing, if
-// the proposal has to be held.
-pub fn Chart.propose(edit self, number: Number, boat: Boat) -> Bool {
+// there's an objection.
+fn Chart.try_boat(edit self, number: Number, boat: Boat) -> Bool {
   claim if succeeds { promises.does_no_harm(old self, self) }
 
   // What's safe is accepted, and what's accepted changes only the boat.
@@ -59,6 +86,7 @@ pub fn Chart.propose(edit self, number: Number, boat: Boat) -> Bool {
 
 pub fn Chart.remove_boat(edit self, number: Number) {
   @moorings.put(number, Mooring { ..@mooring(number), boat: none })
+  @drop_proposal(number)
 }
 
 // `id` is new, and later than any other survey's.

@@ -13,6 +13,7 @@ import ./accounts
 import ./boat_routes
 import ./harbor_routes
 import ./mooring_routes
+import ./proposal_routes
 import ./state { database }
 import ./survey_routes
 
@@ -21,6 +22,7 @@ fn add_routes(edit router: http.Router<Text>) {
   harbor_routes.add_routes(edit router)
   mooring_routes.add_routes(edit router)
   boat_routes.add_routes(edit router)
+  proposal_routes.add_routes(edit router)
   survey_routes.add_routes(edit router)
   router.health("/healthz", () => true)
 }

@@ -70,3 +70,13 @@ pub fn BoatChanges.applied_to(self, boat: Boat?) -> Boat? {
     chain: try (@chain else boat?.chain),
   }
 }
+
+// Whether both set the same field.
+pub fn BoatChanges.overlaps(self, other: BoatChanges) -> Bool {
+  (@name is not none and other.name is not none)
+    or (@length is not none and other.length is not none)
+    or (@draft is not none and other.draft is not none)
+    or (@chain is not none and other.chain is not none)
+}
+
+pub data Proposal { id: Text, changes: BoatChanges, proposed_at: Moment }

@@ -54,3 +54,10 @@ pub fn survey(diver: TestClient, number: Int, east: Int) -> Reply {
   anchor = json.object().put("east", east).put("north", 0)
   diver.post("/moorings/{number}/surveys", json.object().object("anchor", anchor).finish())
 }
+
+// The harbormaster, and the owners of moorings 1 and 2. At 130 feet apart, their boats have exactly
+// the clearance.
+pub fn two_neighbors(apart: Int) -> (TestClient, TestClient, TestClient) {
+  hal = harbormaster()
+  (hal, moor(hal, "ann", 1, east: 0), moor(hal, "bo", 2, east: apart))
+}

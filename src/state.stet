@@ -16,13 +16,17 @@ pub State is saved_state.Stored {
 
   fn rules(before: State, after: State, edit tx: Tx) {
     // A new table won't compile until it's listed here.
-    Chart { harbor, moorings, surveys } = after.chart
+    Chart { harbor, moorings, surveys, held } = after.chart
 
     within_rights = (harbor == before.chart.harbor or access.is_harbormaster(tx))
       and moorings.all_changes(
         before.chart.moorings,
         (_, was, now) => access.may_change(tx, was, now),
       )
+      and held.all_changes(before.chart.held, (number, _, _) => {
+        before.chart.moorings.get(number) is some(mooring) and access.may_edit_boat(tx, mooring)
+      })
+
     tx.guard_rule("nobody edits a field that isn't theirs", within_rights)
 
     surveys_are_charted = surveys.all_changes(before.chart.surveys, ((number, _), was, now) => {

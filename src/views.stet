@@ -1,12 +1,14 @@
 // What callers are sent. These types are apart from the stored ones, so that a new stored field
 // isn't sent by accident.
+import error
 import json { Json }
 import server/http
 import server/store
 import ./chart { Chart }
-import ./feet { Depth, Feet, Position }
+import ./feet { Chain, Depth, Feet, Position }
 import ./hazards { Hazards }
-import ./mooring { Boat, Number, Swing }
+import ./mooring { Boat, BoatChanges, Number, Proposal, Swing }
+import ./review
 
 pub data BoatView is Json { name: Text, length: Feet, draft: Feet, chain: Feet }
 
@@ -37,6 +39,32 @@ pub fn mooring(chart: Chart, number: Number) -> MooringView {
     boat: row.boat.map(boat_view),
     swing: row.swing(chart.harbor),
     hazards: hazards.find(chart, number, row),
+  }
+}
+
+pub data ProposalView {
+  id: Text,
+  number: Number,
+  changes: BoatChanges,
+  proposed_at: Moment,
+  hazards: Hazards,  // those that hold it
+  longest_chain: Chain?,
+}
+
+pub ProposalView is Json { writes_null = true }
+
+// The mooring's held proposal, judged against the chart as it is now. Fails with 404 if it has
+// none.
+pub fn proposal(chart: Chart, number: Number) -> ProposalView {
+  Proposal { id, changes, proposed_at } = error.found(chart.held.get(number))
+  (current, boat) = (chart.mooring(number), chart.proposed_boat(number, changes))
+  ProposalView {
+    id,
+    number,
+    changes,
+    proposed_at,
+    hazards: review.objections(chart, number, current, boat),
+    longest_chain: review.longest_chain(chart, number, current, boat),
   }
 }
 
