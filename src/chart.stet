@@ -3,15 +3,17 @@ import error
 import server/store
 import ./feet { Depth, Position }
 import ./harbor { Harbor, starting_harbor }
-import ./mooring { Boat, BoatChanges, Mooring, Number, Proposal, Survey }
+import ./mooring { Boat, BoatChanges, Mooring, Number, Pair, Proposal, Survey, Waiver, pair }
 import ./promises
 import ./review
+import ./swing
 
 pub type Chart {
   pub readonly harbor: Harbor = starting_harbor,
   pub readonly moorings: store.Table<Number, Mooring> = store.Table(),
   pub readonly surveys: store.Table<(Number, Text), Survey> = store.Table(),
   pub readonly held: store.Table<Number, Proposal> = store.Table(),
+  pub readonly waivers: store.Table<Pair, Waiver> = store.Table(),
 }
 
 pub Chart is store.Tables { may edit }
@@ -28,16 +30,30 @@ pub fn Chart.add_mooring(edit self, number: Number, anchor: Position, depth: Dep
   true
 }
 
-pub fn Chart.set_harbor(edit self, harbor: Harbor) { @harbor = harbor }
+pub fn Chart.set_harbor(edit self, harbor: Harbor) {
+  claim promises.waivers_last_until_growth(old self, self)
+  claim promises.growth_ends_waivers(old self, self)
+  claim @harbor == harbor and identical(@moorings, (old self).moorings)
+
+  before = copy self
+  @harbor = harbor
+  @lapse_waivers(before)
+}
 
 pub fn Chart.set_depth(edit self, number: Number, depth: Depth) {
-  @moorings.put(number, Mooring { ..@mooring(number), depth })
+  claim promises.growth_ends_waivers(old self, self)
+  claim promises.others_are_unchanged(old self, self, number)
+  claim if (old self).moorings.row(number) is some(was) {
+    succeeds and @moorings.row(number) == Mooring { ..was, depth }
+  }
+
+  @put(number, Mooring { ..@mooring(number), depth })
 }
 
 pub fn Chart.set_owner(edit self, number: Number, owner: Text?) {
   current = @mooring(number)
   if owner != current.owner { @drop_proposal(number) }
-  @moorings.put(number, Mooring { ..current, owner })
+  @put(number, Mooring { ..current, owner })
 }
 
 // The boat that the mooring would have, with these changes.
@@ -50,6 +66,9 @@ pub fn Chart.proposed_boat(self, number: Number, changes: BoatChanges) -> Boat {
 
 // Returns true if the proposal was accepted, and false if it was held.
 pub fn Chart.propose(edit self, number: Number, proposal: Proposal) -> Bool {
+  claim promises.does_no_harm(old self, self)
+  claim promises.growth_ends_waivers(old self, self)
+
   if not @try_boat(number, @proposed_boat(number, proposal.changes)) {
     @held.put(number, proposal)
     return false
@@ -67,7 +86,8 @@ pub fn Chart.drop_proposal(edit self, number: Number) { @held.remove(number) }
 // The only way that a boat gets on the chart, or is changed. Returns false, and changes nothing, if
 // there's an objection.
 fn Chart.try_boat(edit self, number: Number, boat: Boat) -> Bool {
-  claim if succeeds { promises.does_no_harm(old self, self) }
+  claim promises.does_no_harm(old self, self)
+  claim promises.growth_ends_waivers(old self, self)
 
   // What's safe is accepted, and what's accepted changes only the boat.
   claim if (old self).moorings.row(number) is some(was) {
@@ -80,12 +100,12 @@ fn Chart.try_boat(edit self, number: Number, boat: Boat) -> Bool {
 
   current = @mooring(number)
   if not review.objections(self, number, current, boat).is_empty() { return false }
-  @moorings.put(number, Mooring { ..current, boat })
+  @put(number, Mooring { ..current, boat })
   true
 }
 
 pub fn Chart.remove_boat(edit self, number: Number) {
-  @moorings.put(number, Mooring { ..@mooring(number), boat: none })
+  @put(number, Mooring { ..@mooring(number), boat: none })
   @drop_proposal(number)
 }
 
@@ -100,6 +120,64 @@ pub fn Chart.record_survey(edit self, number: Number, id: Text, survey: Survey) 
 
   claim promises.others_are_unchanged(old self, self, number)
 
-  @moorings.put(number, Mooring { ..@mooring(number), anchor: survey.anchor })
+  @put(number, Mooring { ..@mooring(number), anchor: survey.anchor })
   @surveys.insert((number, id), survey)
+}
+
+pub fn Chart.grant_waiver(edit self, a: Number, b: Number, waiver: Waiver) {
+  (first, second) = (@mooring(a).circle(), @mooring(b).circle())
+  if a != b and first is some(one) and second is some(other) {
+    if swing.gap(one, other) < waiver.clearance {
+      fail error.conflict("the circles are closer than that", code: "too_close")
+    }
+
+    @waivers.put(pair(a, b), waiver)
+  } else {
+    fail error.conflict("a waiver is between two boats", code: "not_two_boats")
+  }
+}
+
+pub fn Chart.revoke_waiver(edit self, a: Number, b: Number) { @waivers.remove(pair(a, b)) }
+
+// Every edit of a mooring goes through here, so that no waiver is overlooked.
+fn Chart.put(edit self, number: Number, take mooring: Mooring) {
+  claim @moorings.row(number) == mooring and promises.others_are_unchanged(old self, self, number)
+  claim promises.waivers_last_until_growth(old self, self)
+
+  before = copy self
+  @moorings.put(number, mooring)
+  @lapse_waivers(before)
+}
+
+// Removes each waiver that has a boat which has gone, or whose circle has grown.
+fn Chart.lapse_waivers(edit self, before: Chart) {
+  claim identical(self, Chart { ..old self, waivers: @waivers })
+  claim every a: Number, b: Number {
+    @waivers.row((a, b))
+      == if promises.keeps_its_circles(before, self, a)
+          and promises.keeps_its_circles(before, self, b) {
+            (old self).waivers.row((a, b))
+          } else {
+            none
+          }
+  }
+
+  lapsed = @waivers.keys_in(:all).filter(((a, b)) => {
+    not (@swings_as_before(before, a) and @swings_as_before(before, b))
+  })
+
+  for done, moorings in lapsed {
+    invariant every key: Pair {
+      @waivers.row(key) == if lapsed[..done].has(key) { none } else { (old self).waivers.row(key) }
+    }
+
+    @waivers.remove(moorings)
+  }
+}
+
+fn Chart.swings_as_before(self, before: Chart, number: Number) -> Bool {
+  claim result == promises.keeps_its_circles(before, self, number)
+
+  (some(was), some(now)) = (before.moorings.get(number), @moorings.get(number)) else return false
+  now.swings_within(@harbor, was.swing(before.harbor))
 }

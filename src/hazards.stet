@@ -4,7 +4,7 @@ import json { Json }
 import ./chart { Chart }
 import ./feet { Feet }
 import ./harbor { Harbor }
-import ./mooring { Mooring, Number }
+import ./mooring { Mooring, Number, pair }
 import ./promises
 import ./swing
 
@@ -44,16 +44,31 @@ fn crowding(chart: Chart, number: Number, mooring: Mooring) -> List<Crowding> {
   }
 
   circle = mooring.circle() else return []
+
+  // A proposal that grows the circle would end its waivers, so it can't lean on them.
+  keeps_waivers =
+    mooring.swings_within(chart.harbor, chart.moorings.get(number)?.swing(chart.harbor))
   var too_close = List<Crowding>()
   for row in chart.moorings.all() {
     neighbor = row.key()
     if neighbor == number { continue }
     gap = swing.gap(circle, row.value().circle() else continue)
-    needed = chart.harbor.swing_clearance
+    if gap >= chart.harbor.swing_clearance { continue }
+    needed = if keeps_waivers {
+      clearance_between(chart, number, neighbor)
+    } else {
+      chart.harbor.swing_clearance
+    }
+
     if gap < needed { too_close.push(Crowding { neighbor, gap, needed }) }
   }
 
   too_close
+}
+
+fn clearance_between(chart: Chart, a: Number, b: Number) -> Feet {
+  waiver = chart.waivers.get(pair(a, b)) else return chart.harbor.swing_clearance
+  min(waiver.clearance, chart.harbor.swing_clearance)
 }
 
 fn grounding(harbor: Harbor, mooring: Mooring) -> Grounding? {

@@ -16,6 +16,7 @@ import ./mooring_routes
 import ./proposal_routes
 import ./state { database }
 import ./survey_routes
+import ./waiver_routes
 
 fn add_routes(edit router: http.Router<Text>) {
   accounts.add_routes(edit router)
@@ -24,6 +25,7 @@ fn add_routes(edit router: http.Router<Text>) {
   boat_routes.add_routes(edit router)
   proposal_routes.add_routes(edit router)
   survey_routes.add_routes(edit router)
+  waiver_routes.add_routes(edit router)
   router.health("/healthz", () => true)
 }
 

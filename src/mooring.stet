@@ -1,6 +1,6 @@
 // One mooring, as the chart records it, and what follows from its own fields.
 import json { Json }
-import ./feet { BoatLength, Chain, Depth, Draft, Position }
+import ./feet { BoatLength, Chain, Clearance, Depth, Draft, Position }
 import ./harbor { Harbor }
 import ./swing { Circle, Radius, Water, radius }
 
@@ -80,3 +80,13 @@ pub fn BoatChanges.overlaps(self, other: BoatChanges) -> Bool {
 }
 
 pub data Proposal { id: Text, changes: BoatChanges, proposed_at: Moment }
+
+// Two moorings, with the lower number first.
+pub type Pair = (Number, Number)
+
+pub fn pair(a: Number, b: Number) -> Pair {
+  if a < b { (a, b) } else { (b, a) }
+}
+
+// Lets two boats' circles come this close, in place of the harbor's clearance.
+pub data Waiver { clearance: Clearance }

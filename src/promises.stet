@@ -3,7 +3,7 @@
 import ./chart { Chart }
 import ./feet { Chain, Feet }
 import ./harbor { Harbor }
-import ./mooring { Boat, Mooring, Number }
+import ./mooring { Boat, Mooring, Number, Waiver }
 import ./swing
 
 // The open water between two boats' circles at low water, or none unless both are there.
@@ -20,6 +20,43 @@ pub spec fn would_crowd(chart: Chart, number: Number, mooring: Mooring, neighbor
   neighbor != number
     and gap(mooring, chart.moorings.row(neighbor)) is some(room)
     and room < chart.harbor.swing_clearance
+    and not (fits_old_circles(chart, number, chart.harbor, mooring)
+      and is_waived(chart, number, neighbor, room))
+}
+
+pub spec fn waiver_between(chart: Chart, a: Number, b: Number) -> Waiver? {
+  chart.waivers.row((min(a, b), max(a, b)))
+}
+
+pub spec fn is_waived(chart: Chart, a: Number, b: Number, room: Feet) -> Bool {
+  waiver_between(chart, a, b) is some(waiver) and room >= waiver.clearance
+}
+
+// Whether `now` has a boat, whose circles are no larger than those that `before` has for that
+// number.
+pub spec fn fits_old_circles(before: Chart, number: Number, harbor: Harbor, now: Mooring) -> Bool {
+  was = before.moorings.row(number) else return false
+  old_boat = was.boat else return false
+  boat = now.boat else return false
+  swing.radius(boat.chain, boat.length, now.depth)
+      <= swing.radius(old_boat.chain, old_boat.length, was.depth)
+    and swing.radius(boat.chain, boat.length, now.depth + harbor.tide_range)
+      <= swing.radius(old_boat.chain, old_boat.length, was.depth + before.harbor.tide_range)
+}
+
+pub spec fn keeps_its_circles(before: Chart, after: Chart, number: Number) -> Bool {
+  after.moorings.row(number) is some(now) and fits_old_circles(before, number, after.harbor, now)
+}
+
+// A new boat has grown from nothing.
+pub spec fn has_grown(before: Chart, after: Chart, number: Number) -> Bool {
+  after.moorings.row(number)?.boat is not none and not keeps_its_circles(before, after, number)
+}
+
+pub spec fn growth_ends_waivers(before: Chart, after: Chart) -> Bool {
+  every a: Number, b: Number {
+    if has_grown(before, after, a) { waiver_between(after, a, b) is none }
+  }
 }
 
 pub spec fn is_too_shallow(harbor: Harbor, mooring: Mooring) -> Bool {
@@ -80,5 +117,17 @@ pub spec fn rides_no_worse(before: Chart, after: Chart, number: Number) -> Bool 
 pub spec fn others_are_unchanged(before: Chart, after: Chart, number: Number) -> Bool {
   after.harbor == before.harbor and every other: Number {
     other == number or after.moorings.row(other) == before.moorings.row(other)
+  }
+}
+
+// The waivers are the same, less each one that has a boat which has grown or gone.
+pub spec fn waivers_last_until_growth(before: Chart, after: Chart) -> Bool {
+  every a: Number, b: Number {
+    after.waivers.row((a, b))
+      == if keeps_its_circles(before, after, a) and keeps_its_circles(before, after, b) {
+        before.waivers.row((a, b))
+      } else {
+        none
+      }
   }
 }

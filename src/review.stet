@@ -71,14 +71,15 @@ proof fn less_chain_is_workable(
     }
   }
 
+  spec low = current.depth
+  spec high = current.depth + chart.harbor.tide_range
   prove every long: Chain {
     if short <= long {
-      swing.radius(short, boat.length, current.depth)
-        <= swing.radius(long, boat.length, current.depth)
+      swing.radius(short, boat.length, low) <= swing.radius(long, boat.length, low)
+        and swing.radius(short, boat.length, high) <= swing.radius(long, boat.length, high)
     }
   } by {
-    if short <= long {
-      swing.less_chain_never_widens(short, long, boat.length, current.depth)
-    }
+    swing.less_chain_never_widens(short, long, boat.length, low)
+    swing.less_chain_never_widens(short, long, boat.length, high)
   }
 }

@@ -10,13 +10,14 @@ pub State is store.Tables
 pub const database = saved_state.Database<State>.new()
 
 pub const max_moorings = 3_000
+pub const max_waivers = 10_000
 
 pub State is saved_state.Stored {
   keeps_members = true
 
   fn rules(before: State, after: State, edit tx: Tx) {
     // A new table won't compile until it's listed here.
-    Chart { harbor, moorings, surveys, held } = after.chart
+    Chart { harbor, moorings, surveys, held, waivers } = after.chart
 
     within_rights = (harbor == before.chart.harbor or access.is_harbormaster(tx))
       and moorings.all_changes(
@@ -26,6 +27,10 @@ pub State is saved_state.Stored {
       and held.all_changes(before.chart.held, (number, _, _) => {
         before.chart.moorings.get(number) is some(mooring) and access.may_edit_boat(tx, mooring)
       })
+      and waivers.all_changes(
+        before.chart.waivers,
+        (_, _, now) => now is none or access.is_harbormaster(tx),
+      )
 
     tx.guard_rule("nobody edits a field that isn't theirs", within_rights)
 
@@ -42,6 +47,12 @@ pub State is saved_state.Stored {
       "the chart has at most 3,000 moorings",
       moorings.size() <= max_moorings,
       message: "The chart is full.",
+    )
+
+    tx.guard_rule(
+      "the chart has at most 10,000 waivers",
+      waivers.size() <= max_waivers,
+      message: "The chart has too many waivers.",
     )
   }
 }

@@ -1,0 +1,82 @@
+import server/scenarios { TestClient }
+import ./scenes { add_mooring, boat, new_diver, survey, two_neighbors, with_server }
+
+with scenarios
+
+// The boats have a gap of 10 feet, where the harbor wants 20, and a waiver allows 8.
+fn waived_neighbors() -> (TestClient, TestClient, TestClient) {
+  (hal, ann, bo) = two_neighbors(apart: 130)
+  _ = hal.patch("/harbor", `{"swing_clearance":20}`)
+  expect hal.get("/hazards").int_at("items.size") == 2
+  expect hal.put("/waivers/2/1", `{"clearance":8}`).body == `{"moorings":[1,2],"clearance":8.0}`
+  expect hal.get("/hazards").int_at("items.size") == 0
+  (hal, ann, bo)
+}
+
+fn waiver_count(client: TestClient) -> Int { client.get("/waivers").int_at("items.size") }
+
+test "a waiver lapses when either circle grows, at low water or only at high" {
+  (path, body) = each(
+    ("/moorings/1", `{"depth":29.9}`),
+    ("/moorings/2", `{"depth":29.9}`),
+    ("/harbor", `{"tide_range":9.9}`),
+  )
+
+  with_server(() => {
+    (hal, _, _) = waived_neighbors()
+    expect hal.patch(path, body).status() == 200
+    expect waiver_count(hal) == 0
+    expect hal.get("/moorings/1").json_at("hazards.crowding.0.needed") == "20.0"
+  })
+}
+
+test "an owner can't grow into a waiver, and growth that's accepted ends it" {
+  with_server(() => {
+    (_, ann, bo) = waived_neighbors()
+    held = ann.patch("/moorings/1/boat", `{"chain":50.1}`)
+    expect held.status() == 202 and held.json_at("longest_chain") == "50.0"
+    expect waiver_count(ann) == 1
+
+    expect bo.patch("/moorings/2/boat", `{"length":5}`).status() == 200
+    expect waiver_count(ann) == 1
+    expect bo.patch("/moorings/2/boat", `{"length":6}`).status() == 200
+    expect waiver_count(ann) == 0
+  })
+}
+
+test "a waiver stands when an anchor moves, and covers only the clearance that it names" {
+  with_server(() => {
+    (hal, _, _) = waived_neighbors()
+    dee = new_diver(hal, "dee").client
+    expect survey(dee, 1, east: 2).int_at("hazards.crowding.size") == 0
+    expect survey(dee, 1, east: 3).json_at("hazards.crowding")
+      == `[{"neighbor":2,"gap":7.0,"needed":8.0}]`
+    expect waiver_count(hal) == 1
+  })
+}
+
+test "a waiver doesn't pass to the next boat" {
+  with_server(() => {
+    (_, ann, _) = waived_neighbors()
+    _ = ann.delete("/moorings/1/boat")
+    expect waiver_count(ann) == 0
+    expect ann.patch("/moorings/1/boat", boat).status() == 202
+  })
+}
+
+test "only the harbormaster grants or revokes a waiver, for two boats that have that much room" {
+  with_server(() => {
+    (hal, ann, _) = waived_neighbors()
+    _ = add_mooring(hal, 3, east: 900)
+    expect ann.put("/waivers/1/2", `{"clearance":1}`).status() == 403
+    expect hal.put("/waivers/1/2", `{"clearance":10.1}`).text_at("error") == "too_close"
+    expect hal.put("/waivers/1/2", `{"clearance":0}`).status() == 400
+    expect hal.put("/waivers/1/1", `{"clearance":1}`).text_at("error") == "not_two_boats"
+    expect hal.put("/waivers/1/3", `{"clearance":1}`).text_at("error") == "not_two_boats"
+    expect hal.put("/waivers/1/4", `{"clearance":1}`).status() == 404
+    expect ann.delete("/waivers/1/2").status() == 403
+    expect hal.delete("/waivers/1/2").status() == 204
+    expect hal.delete("/waivers/1/2").status() == 404
+    expect hal.get("/hazards").int_at("items.size") == 2
+  })
+}
