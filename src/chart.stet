@@ -3,9 +3,10 @@ import error
 import server/store
 import ./feet { Depth, Position }
 import ./harbor { Harbor, starting_harbor }
+import ./hazards { Crowding, Hazards }
 import ./mooring { Boat, BoatChanges, Mooring, Number, Pair, Proposal, Survey, Waiver, pair }
 import ./promises
-import ./review
+import ./review { WaiverOffer }
 import ./swing
 
 pub type Chart {
@@ -68,8 +69,13 @@ pub fn Chart.proposed_boat(self, number: Number, changes: BoatChanges) -> Boat {
 pub fn Chart.propose(edit self, number: Number, proposal: Proposal) -> Bool {
   claim promises.does_no_harm(old self, self)
   claim promises.growth_ends_waivers(old self, self)
+  claim promises.others_are_unchanged(old self, self, number)
+  claim if (old self).moorings.row(number) is some(was)
+      and proposal.changes.applied_to(was.boat) is some(boat) {
+    succeeds and promises.is_outcome(old self, self, number, boat, result)
+  }
 
-  if not @try_boat(number, @proposed_boat(number, proposal.changes)) {
+  if not @try_boat(number, @proposed_boat(number, proposal.changes), offer: none) {
     @held.put(number, proposal)
     return false
   }
@@ -81,27 +87,76 @@ pub fn Chart.propose(edit self, number: Number, proposal: Proposal) -> Bool {
   true
 }
 
+// Accepts the mooring's held proposal, unless something that the offer doesn't cover still holds
+// it. The waivers have to come in the same step, since any that came earlier would lapse as it
+// grew.
+pub fn Chart.accept(edit self, number: Number, id: Str, offer: WaiverOffer?) {
+  claim promises.does_no_harm(old self, self)
+  claim promises.growth_leaves_only_offered_waivers(old self, self, number, offer)
+  claim promises.others_are_unchanged(old self, self, number)
+
+  proposal = error.found(@held.get(number))
+  if proposal.id != id {
+    fail error.conflict("that isn't the proposal that's held", code: "proposal_replaced")
+  }
+
+  if not @try_boat(number, @proposed_boat(number, proposal.changes), offer) {
+    fail error.conflict("the proposal has a hazard that isn't waived", code: "still_held")
+  }
+
+  @drop_proposal(number)
+}
+
 pub fn Chart.drop_proposal(edit self, number: Number) { @held.remove(number) }
 
 // The only way that a boat gets on the chart, or is changed. Returns false, and changes nothing, if
-// there's an objection.
-fn Chart.try_boat(edit self, number: Number, boat: Boat) -> Bool {
+// there's an objection that the offer doesn't cover.
+fn Chart.try_boat(edit self, number: Number, boat: Boat, offer: WaiverOffer?) -> Bool {
   claim promises.does_no_harm(old self, self)
-  claim promises.growth_ends_waivers(old self, self)
-
-  // What's safe is accepted, and what's accepted changes only the boat.
-  claim if (old self).moorings.row(number) is some(was) {
-    succeeds
-      and (result or not promises.is_safe(old self, number, Mooring { ..was, boat }))
-      and @moorings.row(number) == if result { Mooring { ..was, boat } } else { was }
+  claim promises.growth_leaves_only_offered_waivers(old self, self, number, offer)
+  claim promises.others_are_unchanged(old self, self, number)
+  claim if (old self).moorings.has(number) {
+    succeeds and promises.is_outcome(old self, self, number, boat, result)
   }
 
-  claim promises.others_are_unchanged(old self, self, number)
-
   current = @mooring(number)
-  if not review.objections(self, number, current, boat).is_empty() { return false }
+  Hazards { crowding, grounding, short_chain } = review.objections(self, number, current, boat)
+  if grounding is not none or short_chain is not none { return false }
+  if not crowding.all(found => offer is some(terms) and terms.covers(found)) { return false }
+
   @put(number, Mooring { ..current, boat })
+  if offer is some(terms) {
+    @waive(number, crowding, Waiver { clearance: terms.clearance })
+  }
+
+  prove every other: Number { promises.crowds_no_worse(old self, self, number, other) }
+  proof promises.only_its_own_pairs_change(old self, self, number)
   true
+}
+
+fn Chart.waive(edit self, number: Number, crowding: [Crowding], waiver: Waiver) {
+  claim identical(self, Chart { ..old self, waivers: @waivers })
+  claim every key: Pair {
+    @waivers.row(key)
+      == if crowding.any(found => pair(number, found.neighbor) == key) {
+        some(waiver)
+      } else {
+        (old self).waivers.row(key)
+      }
+  }
+
+  for done, crowded in crowding {
+    invariant every key: Pair {
+      @waivers.row(key)
+        == if crowding[..done].any(found => pair(number, found.neighbor) == key) {
+          some(waiver)
+        } else {
+          (old self).waivers.row(key)
+        }
+    }
+
+    @waivers.put(pair(number, crowded.neighbor), waiver)
+  }
 }
 
 pub fn Chart.remove_boat(edit self, number: Number) {

@@ -4,6 +4,7 @@ import ./chart { Chart }
 import ./feet { Chain, Feet }
 import ./harbor { Harbor }
 import ./mooring { Boat, Mooring, Number, Waiver }
+import ./review { WaiverOffer }
 import ./swing
 
 // The open water between two boats' circles at low water, or none unless both are there.
@@ -129,5 +130,93 @@ pub spec fn waivers_last_until_growth(before: Chart, after: Chart) -> Bool {
       } else {
         none
       }
+  }
+}
+
+pub spec fn growth_leaves_only_offered_waivers(
+  before: Chart,
+  after: Chart,
+  number: Number,
+  offer: WaiverOffer?,
+) -> Bool {
+  every a: Number, b: Number {
+    if has_grown(before, after, a) and waiver_between(after, a, b) is some(waiver) {
+      a == number
+        and offer is some(terms)
+        and terms.neighbors.has(b)
+        and waiver.clearance == terms.clearance
+    }
+  }
+}
+
+// A boat that's safe is accepted. One that's accepted changes nothing else of its mooring's, and
+// one that's held changes neither the mooring nor a waiver.
+pub spec fn is_outcome(
+  before: Chart,
+  after: Chart,
+  number: Number,
+  boat: Boat,
+  is_accepted: Bool,
+) -> Bool {
+  was = before.moorings.row(number) else return false
+  if is_accepted { return after.moorings.row(number) == Mooring { ..was, boat } }
+  not is_safe(before, number, Mooring { ..was, boat })
+    and after.moorings.row(number) == was
+    and identical(after.waivers, before.waivers)
+}
+
+// The harm, whatever the clearances and the waivers say: two circles that were apart come to touch.
+// It takes two changes, since each of them may be safe alone.
+pub proof fn two_changes_never_clash(
+  first: Chart,
+  second: Chart,
+  third: Chart,
+  a: Number,
+  b: Number,
+) {
+  require does_no_harm(first, second), does_no_harm(second, third), a != b
+
+  claim if is_crowded(third, a, b) { is_crowded(first, a, b) }
+  claim if gap_between(third, a, b) is some(now) and now <= 0 {
+    gap_between(first, a, b) is some(was) and was <= now
+  }
+}
+
+// The harm, whatever the keel clearance is: a boat that was afloat at low water touches bottom.
+pub proof fn no_change_runs_a_boat_aground(before: Chart, after: Chart, number: Number) {
+  require does_no_harm(before, after)
+
+  claim if after.moorings.row(number) is some(now)
+      and now.boat is some(boat)
+      and boat.draft >= now.depth {
+    before.moorings.row(number)?.boat is some(was) and was.draft >= boat.draft
+  }
+}
+
+// After an edit of one mooring, it's enough to look from that mooring at each neighbor.
+pub proof fn only_its_own_pairs_change(before: Chart, after: Chart, number: Number) {
+  require others_are_unchanged(before, after, number)
+  require every other: Number { crowds_no_worse(before, after, number, other) }
+  require every a: Number, b: Number {
+    if a != number and b != number and gap_between(before, a, b) is not none {
+      waiver_between(after, a, b) == waiver_between(before, a, b)
+    }
+  }
+
+  claim every a: Number, b: Number { crowds_no_worse(before, after, a, b) }
+
+  prove every other: Number { crowds_no_worse(before, after, other, number) } by {
+    crowding_is_mutual(before, number, other)
+    crowding_is_mutual(after, number, other)
+    prove crowds_no_worse(before, after, number, other)
+  }
+}
+
+proof fn crowding_is_mutual(chart: Chart, a: Number, b: Number) {
+  claim is_crowded(chart, a, b) == is_crowded(chart, b, a)
+  claim gap_between(chart, a, b) == gap_between(chart, b, a)
+
+  if chart.moorings.row(a) is some(first) and chart.moorings.row(b) is some(second) {
+    swing.distance_is_mutual(first.anchor, second.anchor)
   }
 }

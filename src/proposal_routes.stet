@@ -1,9 +1,11 @@
 // The routes for proposals that were held.
 import error
+import json { Json }
 import server/http { Request, Response, SignedIn }
 import server/verbs { Verbs }
-import ./access
+import ./access { Harbormaster }
 import ./mooring { Number }
+import ./review { WaiverOffer }
 import ./state { database }
 import ./views { Page, Paging, ProposalView }
 
@@ -11,6 +13,7 @@ pub fn add_routes(edit router: http.Router<Text>) {
   router.read("GET /proposals", list)
   router.read("GET /moorings/:number/proposal", show)
   router.write("DELETE /moorings/:number/proposal", withdraw)
+  router.write("POST /moorings/:number/proposal/accept", accept)
 }
 
 fn list(_: SignedIn<Text>, request: Request, paging: Paging) -> Page<ProposalView> {
@@ -32,5 +35,20 @@ fn withdraw(caller: SignedIn<Text>, request: Request, number: Number) -> Respons
     _ = error.found(state.chart.held.get(number))
     state.chart.drop_proposal(number)
     http.empty(204)
+  })
+}
+
+// The id is that of the proposal which the harbormaster read, in case the owner has sent another.
+data Acceptance is Json { id: Text, waiver: WaiverOffer? }
+
+fn accept(
+  caller: Harbormaster,
+  request: Request,
+  number: Number,
+  acceptance: Acceptance,
+) -> Response {
+  database.write(request, caller, (state, _) => {
+    state.chart.accept(number, acceptance.id, acceptance.waiver)
+    http.json_of(200, views.mooring(state.chart, number))
   })
 }

@@ -1,5 +1,6 @@
-import server/scenarios { kill, start }
-import ./scenes { two_neighbors, sign_up, set_owner, with_server }
+import json
+import server/scenarios { Reply, TestClient, kill, start }
+import ./scenes { moor, set_owner, sign_up, two_neighbors, with_server }
 
 with scenarios
 
@@ -48,5 +49,54 @@ test "a held proposal ends when it's withdrawn or turned down, or its boat or it
     }
 
     expect bo.get("/moorings/1/proposal").status() == 404
+  })
+}
+
+fn accept_waiving(client: TestClient, id: Str, neighbors: List<Int>, clearance: Int) -> Reply {
+  waiver = json.object().put("neighbors", neighbors).put("clearance", clearance)
+  client.post(
+    "/moorings/1/proposal/accept",
+    json.object().put("id", id).object("waiver", waiver).finish(),
+  )
+}
+
+test "the harbormaster accepts a held proposal by waiving each neighbor that it crowds" {
+  with_server(() => {
+    (hal, ann, _) = two_neighbors(apart: 130)
+    _ = moor(hal, "cy", 3, east: -131)
+    _ = moor(hal, "di", 4, east: 900)
+    id = ann.patch("/moorings/1/boat", `{"length":25}`).text_at("id")
+    expect accept_waiving(ann, id, [2, 3], clearance: 5).status() == 403
+    expect accept_waiving(hal, id, [2], clearance: 5).text_at("error") == "still_held"
+    expect accept_waiving(hal, id, [2, 3], clearance: 6).text_at("error") == "still_held"
+
+    expect accept_waiving(hal, id, [2, 3, 4], clearance: 5).json_at("boat.length") == "25.0"
+    expect ann.get("/waivers").json_at("items")
+      == `[{"moorings":[1,2],"clearance":5.0},{"moorings":[1,3],"clearance":5.0}]`
+    expect ann.get("/hazards").int_at("items.size") == 0
+    expect accept_waiving(hal, id, [2, 3], clearance: 5).status() == 404
+  })
+}
+
+test "no waiver lets in an overlap, a grounding or a short chain" {
+  body = each(`{"length":30}`, `{"draft":30}`, `{"chain":39}`)
+  with_server(() => {
+    (hal, ann, _) = two_neighbors(apart: 130)
+    id = ann.patch("/moorings/1/boat", body).text_at("id")
+    expect accept_waiving(hal, id, [2], clearance: 1).text_at("error") == "still_held"
+  })
+}
+
+test "the harbormaster accepts only the proposal that they read, and needs no waiver if there's room" {
+  with_server(() => {
+    (hal, ann, bo) = two_neighbors(apart: 130)
+    first = ann.patch("/moorings/1/boat", `{"length":21}`).text_at("id")
+    second = ann.patch("/moorings/1/boat", `{"length":28}`).text_at("id")
+    expect accept_waiving(hal, first, [2], clearance: 1).text_at("error") == "proposal_replaced"
+
+    _ = bo.patch("/moorings/2/boat", `{"length":12}`)
+    expect hal.post("/moorings/1/proposal/accept", json.object().put("id", second).finish())
+        .status()
+      == 200
   })
 }

@@ -1,7 +1,8 @@
 // Judging a boat that an owner proposes, against the chart as it is now.
+import json { Json }
 import ./chart { Chart }
-import ./feet { Chain, Feet, max_chain }
-import ./hazards { Hazards }
+import ./feet { Chain, Clearance, Feet, max_chain }
+import ./hazards { Crowding, Hazards }
 import ./mooring { Boat, Mooring, Number }
 import ./promises
 import ./swing
@@ -18,6 +19,14 @@ pub fn objections(chart: Chart, number: Number, current: Mooring, boat: Boat) ->
   }
 
   found
+}
+
+// The harbormaster's consent to a proposal's crowding these neighbors, down to this clearance.
+pub data WaiverOffer { neighbors: List<Number>, clearance: Clearance }
+pub WaiverOffer is Json
+
+pub fn WaiverOffer.covers(self, crowding: Crowding) -> Bool {
+  @neighbors.has(crowding.neighbor) and crowding.gap >= @clearance
 }
 
 // The longest chain on which this boat would have no hazard at all, or none if no length would do.
