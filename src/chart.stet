@@ -31,6 +31,17 @@ pub fn Chart.add_mooring(edit self, number: Number, anchor: Position, depth: Dep
   true
 }
 
+// A boat has to be taken off first, so that none drops off the chart by a slip of a number.
+pub fn Chart.remove_mooring(edit self, number: Number) {
+  if @mooring(number).boat is not none {
+    fail error.conflict("a boat is on that mooring", code: "occupied")
+  }
+
+  @moorings.remove(number)
+  @drop_proposal(number)
+  _ = @surveys.remove_range(:under(number))
+}
+
 pub fn Chart.set_harbor(edit self, harbor: Harbor) {
   claim promises.waivers_last_until_growth(old self, self)
   claim promises.growth_ends_waivers(old self, self)

@@ -15,6 +15,7 @@ pub fn add_routes(edit router: http.Router<Text>) {
   router.read("GET /hazards", list_at_risk)
   router.write("POST /moorings", add)
   router.write("PATCH /moorings/:number", change)
+  router.write("DELETE /moorings/:number", remove)
 }
 
 fn list(_: SignedIn<Text>, request: Request, paging: Paging) -> Page<MooringView> {
@@ -71,5 +72,12 @@ fn change(
     }
 
     http.json_of(200, views.mooring(state.chart, number))
+  })
+}
+
+fn remove(caller: Harbormaster, request: Request, number: Number) -> Response {
+  database.write(request, caller, (state, _) => {
+    state.chart.remove_mooring(number)
+    http.empty(204)
   })
 }

@@ -1,5 +1,5 @@
 import server/scenarios { TestClient, anonymous, kill, start }
-import ./scenes { add_mooring, harbormaster, moor, set_owner, sign_up, with_server }
+import ./scenes { add_mooring, harbormaster, moor, set_owner, sign_up, survey, with_server }
 
 with scenarios
 
@@ -91,5 +91,24 @@ test "a keel that's too near the bottom is a hazard, and so is a chain that high
     expect hazards_at(hal, "40") == `{"crowding":[],"grounding":null,"short_chain":null}`
     expect hazards_at(hal, "40.1")
       == `{"crowding":[],"grounding":null,"short_chain":{"chain":50.0,"needed":50.1}}`
+  })
+}
+
+test "an empty mooring is removed, and its number starts afresh" {
+  with_server(() => {
+    hal = harbormaster()
+    ann = moor(hal, "ann", 1, east: 0)
+    expect survey(hal, 1, east: 5).status() == 201
+    expect hal.delete("/moorings/1").text_at("error") == "occupied"
+    _ = ann.delete("/moorings/1/boat")
+    expect ann.patch("/moorings/1/boat", `{"name":"Loon","length":20,"draft":30,"chain":50}`)
+        .status()
+      == 202
+    expect ann.delete("/moorings/1").status() == 403
+    expect hal.delete("/moorings/1").status() == 204
+
+    expect add_mooring(hal, 1, east: 0).json_at("owner") == "null"
+    expect hal.get("/moorings/1/surveys").int_at("items.size") == 0
+    expect hal.get("/proposals").int_at("items.size") == 0
   })
 }

@@ -35,6 +35,7 @@ pub State is saved_state.Stored {
     tx.guard_rule("nobody edits a field that isn't theirs", within_rights)
 
     surveys_are_charted = surveys.all_changes(before.chart.surveys, ((number, _), was, now) => {
+      if not moorings.has(number) { return now is none }  // Its history goes with a mooring.
       was is none
         and now is some(survey)
         and access.is_diver(tx)
