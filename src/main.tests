@@ -1,0 +1,90 @@
+// Tests of the whole server: faults, every route as every kind of caller, and generated requests.
+import json
+import tasks
+import server/access_test { Customer }
+import server/request_search
+import server/scenarios { Reply, TestClient }
+import ./scenes {
+  add_mooring, harbormaster, moor, new_diver, sign_up, survey, two_neighbors, with_server,
+}
+
+with scenarios
+
+// This runs many times, each with a different fault: a crash, a power loss, a full disk or a failed
+// sync.
+test "whatever fails, a survey that was acknowledged is kept, and a retry records it once" {
+  with_server(() => {
+    (hal, _, _) = two_neighbors(apart: 130)
+    dee = new_diver(hal, "dee").client.with_header("idempotency-key", "dive")
+    reply = simulate(() => survey(dee, 1, east: 100))
+    if reply.end is :status(201) {
+      expect hal.get("/moorings/1").json_at("anchor.east") == "100.0"
+    }
+
+    expect survey(dee, 1, east: 100).status() == 201
+    expect hal.get("/moorings/1/surveys").int_at("items.size") == 1
+    expect hal.get("/hazards").int_at("items.size") == 2
+  })
+}
+
+fn lengthen(owners: [TestClient], i: Int) -> Reply {
+  owners[i].patch("/moorings/{i + 1}/boat", `{"length":28}`)
+}
+
+test "whatever fails, just one of two clashing proposals gets on the chart" {
+  with_server(() => {
+    (hal, ann, bo) = two_neighbors(apart: 140)
+    replies = simulate(() => tasks.map_index(2, i => lengthen([ann, bo], i)))
+    retries = tasks.map_index(2, i => lengthen([ann, bo], i).status())
+    expect retries.sorted() == [200, 202]
+    for i, reply in replies {
+      if reply.end is :status(status) and status < 300 { expect retries[i] == status }
+    }
+
+    expect hal.get("/hazards").int_at("items.size") == 0
+  })
+}
+
+// Two neighbors who are close enough for a few requests to crowd them. The set-up passes through a
+// held proposal, its acceptance and a waiver, so that the tests below can reach those.
+fn set_up_neighbors(name: Str) -> Customer {
+  hal = harbormaster()
+  first = hal.get("/moorings").int_at("items.size") + 1
+  second = first + 1
+  owner = moor(hal, name, first, east: first * 1_000)
+  neighbor = moor(hal, "{name}-neighbor", second, east: first * 1_000 + 130)
+  diver = new_diver(hal, "{name}-diver").client
+  _ = add_mooring(hal, first + 2, east: first * 1_000 + 260)
+  _ = survey(diver, first, east: first * 1_000)
+
+  id = owner.patch("/moorings/{first}/boat", `{"length":22}`).text_at("id")
+  waiver = json.object().put("neighbors", [second]).put("clearance", 5)
+  acceptance = json.object().put("id", id).object("waiver", waiver).finish()
+  expect hal.post("/moorings/{first}/proposal/accept", acceptance).status() == 200
+  expect hal.put("/waivers/{first}/{second}", `{"clearance":4}`).status() == 200
+  expect owner.patch("/moorings/{first}/boat", `{"length":24}`).status() == 202
+
+  Customer {
+    people: [hal, diver, owner, neighbor],
+    refused: [
+      (
+        owner,
+        "POST PUT PATCH DELETE /* except /join /login /logout /moorings/:number/boat /moorings/:number/proposal",
+      ),
+      (diver, "POST PUT PATCH DELETE /* except /join /login /logout /moorings/:number/surveys"),
+      (diver, "GET /members"),
+    ],
+  }
+}
+
+// All members share the one chart, so there are no customers to keep apart.
+test "a stranger sees nothing, and each role is refused the routes that aren't its own" {
+  set_time_limit(5m)
+  access_test.run(with_server, set_up_neighbors, [:shared("/*")])
+}
+
+// This fails if a request breaks a rule in state.stet, causes a panic or gets a 500.
+test "no sequence of requests breaks a rule" (seed: request_search.Seed) {
+  set_time_limit(5m)
+  request_search.run(with_server, seed, set_up_neighbors)
+}
