@@ -4,6 +4,7 @@ import server/http { Request, Response, SignedIn }
 import server/verbs { Verbs }
 import ./access
 import ./mooring { BoatChanges, Number, Proposal }
+import ./plot { Plot }
 import ./state { database }
 import ./views { MooringView, ProposalView }
 
@@ -24,9 +25,9 @@ fn change(
   database.write(request, caller, (state, tx) => {
     access.check_may_edit_boat(tx, state.chart.mooring(number))
     if state.chart.propose(number, Proposal { id: tx.new_id(), changes, proposed_at: tx.now }) {
-      http.json_of(200, Outcome.accepted(views.mooring(state.chart, number)))
+      http.json_of(200, Outcome.accepted(views.mooring(Plot(state.chart), number)))
     } else {
-      http.json_of(202, Outcome.held(views.proposal(state.chart, number)))
+      http.json_of(202, Outcome.held(views.proposal(Plot(state.chart), number)))
     }
   })
 }

@@ -5,6 +5,7 @@ import ./feet { Depth, Position }
 import ./harbor { Harbor, starting_harbor }
 import ./hazards { Crowding, Hazards }
 import ./mooring { Boat, BoatChanges, Mooring, Number, Pair, Proposal, Survey, Waiver, pair }
+import ./plot { Plot }
 import ./promises
 import ./review { WaiverOffer }
 import ./swing
@@ -131,7 +132,8 @@ fn Chart.try_boat(edit self, number: Number, boat: Boat, offer: WaiverOffer?) ->
   }
 
   current = @mooring(number)
-  Hazards { crowding, grounding, short_chain } = review.objections(self, number, current, boat)
+  Hazards { crowding, grounding, short_chain } =
+    review.objections(Plot(self), number, current, boat)
   if grounding is not none or short_chain is not none { return false }
   if not crowding.all(found => offer is some(terms) and terms.covers(found)) { return false }
 

@@ -5,6 +5,7 @@ import ./chart { Chart }
 import ./feet { Feet }
 import ./harbor { Harbor }
 import ./mooring { Mooring, Number, pair }
+import ./plot { Plot, Plotted }
 import ./promises
 import ./swing
 
@@ -20,40 +21,42 @@ pub fn Hazards.is_empty(self) -> Bool {
   @crowding.is_empty() and @grounding is none and @short_chain is none
 }
 
-pub fn find(chart: Chart, number: Number, mooring: Mooring) -> Hazards {
-  claim result.is_empty() == promises.is_safe(chart, number, mooring)
+pub fn find(plot: Plot, number: Number, mooring: Mooring) -> Hazards {
+  claim result.is_empty() == promises.is_safe(plot.chart, number, mooring)
 
   Hazards {
-    crowding: crowding(chart, number, mooring),
-    grounding: grounding(chart.harbor, mooring),
-    short_chain: short_chain(chart.harbor, mooring),
+    crowding: crowding(plot, number, mooring),
+    grounding: grounding(plot.chart.harbor, mooring),
+    short_chain: short_chain(plot.chart.harbor, mooring),
   }
 }
 
 // The neighbors that are too close at low water, when the circles are widest.
-fn crowding(chart: Chart, number: Number, mooring: Mooring) -> List<Crowding> {
+fn crowding(plot: Plot, number: Number, mooring: Mooring) -> List<Crowding> {
   claim every found in result {
-    promises.would_crowd(chart, number, mooring, found.neighbor)
-      and promises.gap(mooring, chart.moorings.row(found.neighbor)) == found.gap
+    promises.would_crowd(plot.chart, number, mooring, found.neighbor)
+      and promises.gap(mooring, plot.chart.moorings.row(found.neighbor)) == found.gap
   }
 
   claim every neighbor: Number {
-    if promises.would_crowd(chart, number, mooring, neighbor) {
+    if promises.would_crowd(plot.chart, number, mooring, neighbor) {
       result.any(found => found.neighbor == neighbor)
     }
   }
 
+  chart = plot.chart
   circle = mooring.circle() else return []
 
   // A proposal that grows the circle would end its waivers, so it can't lean on them.
   keeps_waivers =
     mooring.swings_within(chart.harbor, chart.moorings.get(number)?.swing(chart.harbor))
   var too_close = List<Crowding>()
-  for row in chart.moorings.all() {
-    neighbor = row.key()
-    if neighbor == number { continue }
-    gap = swing.gap(circle, row.value().circle() else continue)
-    if gap >= chart.harbor.swing_clearance { continue }
+  for Plotted { number: neighbor, circle: theirs } in plot.circles {
+    if neighbor == number or swing.has_gap(circle, theirs, chart.harbor.swing_clearance) {
+      continue
+    }
+
+    gap = swing.gap(circle, theirs)
     needed = if keeps_waivers {
       clearance_between(chart, number, neighbor)
     } else {

@@ -6,6 +6,7 @@ import server/verbs { Verbs }
 import ./access { Harbormaster }
 import ./feet { Depth, Position }
 import ./mooring { Number }
+import ./plot { Plot }
 import ./state { database }
 import ./views { MooringView, Page, Paging }
 
@@ -20,24 +21,23 @@ pub fn add_routes(edit router: http.Router<Text>) {
 
 fn list(_: SignedIn<Text>, request: Request, paging: Paging) -> Page<MooringView> {
   database.read(request, state => {
-    rows = state.chart.moorings.all()
-    views.page(
-      rows.page(paging.from, paging.limit, (number, _) => views.mooring(state.chart, number))
-    )
+    (plot, rows) = (Plot(state.chart), state.chart.moorings.all())
+    views.page(rows.page(paging.from, paging.limit, (number, _) => views.mooring(plot, number)))
   })
 }
 
 fn list_at_risk(_: SignedIn<Text>, request: Request, paging: Paging) -> Page<MooringView> {
   database.read(request, state => {
+    plot = Plot(state.chart)
     views.page(state.chart.moorings.all().page(paging.from, paging.limit, (number, _) => {
-      view = views.mooring(state.chart, number)
+      view = views.mooring(plot, number)
       if view.hazards.is_empty() { none } else { some(view) }
     }))
   })
 }
 
 fn show(_: SignedIn<Text>, request: Request, number: Number) -> MooringView {
-  database.read(request, state => views.mooring(state.chart, number))
+  database.read(request, state => views.mooring(Plot(state.chart), number))
 }
 
 data NewMooring is Json { number: Number, anchor: Position, depth: Depth }
@@ -48,7 +48,7 @@ fn add(caller: Harbormaster, request: Request, new: NewMooring) -> Response {
       fail error.conflict("another mooring has that number", code: "number_taken")
     }
 
-    Created(views.mooring(state.chart, new.number)).respond()
+    Created(views.mooring(Plot(state.chart), new.number)).respond()
   })
 }
 
@@ -71,7 +71,7 @@ fn change(
       state.chart.set_owner(number, owner)
     }
 
-    http.json_of(200, views.mooring(state.chart, number))
+    http.json_of(200, views.mooring(Plot(state.chart), number))
   })
 }
 

@@ -5,6 +5,7 @@ import server/http { Request, Response, SignedIn }
 import server/verbs { Verbs }
 import ./access { Harbormaster }
 import ./mooring { Number }
+import ./plot { Plot }
 import ./review { WaiverOffer }
 import ./state { database }
 import ./views { Page, Paging, ProposalView }
@@ -18,15 +19,13 @@ pub fn add_routes(edit router: http.Router<Text>) {
 
 fn list(_: SignedIn<Text>, request: Request, paging: Paging) -> Page<ProposalView> {
   database.read(request, state => {
-    rows = state.chart.held.all()
-    views.page(
-      rows.page(paging.from, paging.limit, (number, _) => views.proposal(state.chart, number))
-    )
+    (plot, rows) = (Plot(state.chart), state.chart.held.all())
+    views.page(rows.page(paging.from, paging.limit, (number, _) => views.proposal(plot, number)))
   })
 }
 
 fn show(_: SignedIn<Text>, request: Request, number: Number) -> ProposalView {
-  database.read(request, state => views.proposal(state.chart, number))
+  database.read(request, state => views.proposal(Plot(state.chart), number))
 }
 
 fn withdraw(caller: SignedIn<Text>, request: Request, number: Number) -> Response {
@@ -49,6 +48,6 @@ fn accept(
 ) -> Response {
   database.write(request, caller, (state, _) => {
     state.chart.accept(number, acceptance.id, acceptance.waiver)
-    http.json_of(200, views.mooring(state.chart, number))
+    http.json_of(200, views.mooring(Plot(state.chart), number))
   })
 }

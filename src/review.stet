@@ -4,15 +4,17 @@ import ./chart { Chart }
 import ./feet { Chain, Clearance, Feet, max_chain }
 import ./hazards { Crowding, Hazards }
 import ./mooring { Boat, Mooring, Number }
+import ./plot { Plot }
 import ./promises
 import ./swing
 
 // The hazards that hold a proposal. One that's on the chart already, and that the proposal makes no
 // worse, isn't among them, or nobody could take in chain after a collision was found.
-pub fn objections(chart: Chart, number: Number, current: Mooring, boat: Boat) -> Hazards {
+pub fn objections(plot: Plot, number: Number, current: Mooring, boat: Boat) -> Hazards {
   proposed = Mooring { ..current, boat }
-  var found = hazards.find(chart, number, proposed)
-  if proposed.swings_within(chart.harbor, current.swing(chart.harbor)) { found.crowding.clear() }
+  var found = hazards.find(plot, number, proposed)
+  harbor = plot.chart.harbor
+  if proposed.swings_within(harbor, current.swing(harbor)) { found.crowding.clear() }
   if current.boat is some(was) {
     if boat.draft <= was.draft { found.grounding = none }
     if boat.chain >= was.chain { found.short_chain = none }
@@ -30,39 +32,42 @@ pub fn WaiverOffer.covers(self, crowding: Crowding) -> Bool {
 }
 
 // The longest chain on which this boat would have no hazard at all, or none if no length would do.
-pub fn longest_chain(chart: Chart, number: Number, current: Mooring, boat: Boat) -> Chain? {
-  claim if result is some(chain) { promises.is_workable(chart, number, current, boat, chain) }
+pub fn longest_chain(plot: Plot, number: Number, current: Mooring, boat: Boat) -> Chain? {
+  claim if result is some(chain) {
+    promises.is_workable(plot.chart, number, current, boat, chain)
+  }
+
   claim every chain: Chain {
-    if promises.is_workable(chart, number, current, boat, chain) {
+    if promises.is_workable(plot.chart, number, current, boat, chain) {
       result is some(longest) and chain <= longest
     }
   }
 
   // Past this length, more chain can only add crowding, so the workable lengths are one range.
-  shortest: Chain = max(current.high_water(chart.harbor), 0.1)
-  proof less_chain_is_workable(chart, number, current, boat, shortest)
-  if not works(chart, number, current, boat, shortest) { return none }
+  shortest: Chain = max(current.high_water(plot.chart.harbor), 0.1)
+  proof less_chain_is_workable(plot.chart, number, current, boat, shortest)
+  if not works(plot, number, current, boat, shortest) { return none }
 
   var longest = shortest, too_long: Feet = max_chain + 0.1
   while too_long - longest > 0.1 {
     invariant shortest <= longest < too_long <= max_chain + 0.1
-    invariant promises.is_workable(chart, number, current, boat, longest)
+    invariant promises.is_workable(plot.chart, number, current, boat, longest)
     invariant every chain: Chain {
-      if promises.is_workable(chart, number, current, boat, chain) { chain < too_long }
+      if promises.is_workable(plot.chart, number, current, boat, chain) { chain < too_long }
     }
 
     middle: Chain = Feet.units((longest.units + too_long.units) / 2)
-    proof less_chain_is_workable(chart, number, current, boat, middle)
-    if works(chart, number, current, boat, middle) { longest = middle } else { too_long = middle }
+    proof less_chain_is_workable(plot.chart, number, current, boat, middle)
+    if works(plot, number, current, boat, middle) { longest = middle } else { too_long = middle }
   }
 
   longest
 }
 
-fn works(chart: Chart, number: Number, current: Mooring, boat: Boat, chain: Chain) -> Bool {
-  claim result == promises.is_workable(chart, number, current, boat, chain)
+fn works(plot: Plot, number: Number, current: Mooring, boat: Boat, chain: Chain) -> Bool {
+  claim result == promises.is_workable(plot.chart, number, current, boat, chain)
 
-  hazards.find(chart, number, Mooring { ..current, boat: Boat { ..boat, chain } }).is_empty()
+  hazards.find(plot, number, Mooring { ..current, boat: Boat { ..boat, chain } }).is_empty()
 }
 
 proof fn less_chain_is_workable(

@@ -5,6 +5,7 @@ import server/verbs { Verbs }
 import ./access { Diver }
 import ./feet { Position }
 import ./mooring { Number, Survey }
+import ./plot { Plot }
 import ./state { database }
 import ./views { Page, Paging }
 
@@ -33,6 +34,6 @@ fn record(diver: Diver, request: Request, number: Number, measured: Measurement)
     tx.allow_when_full()  // A measurement is recorded even when other writes are turned away.
     survey = Survey { anchor: measured.anchor, diver: tx.user_id, recorded_at: tx.now }
     state.chart.record_survey(number, tx.new_id(), survey)
-    Created(views.mooring(state.chart, number)).respond()
+    Created(views.mooring(Plot(state.chart), number)).respond()
   })
 }

@@ -1,7 +1,7 @@
 // The geometry of a boat on a mooring. At its farthest, the chain runs straight from the anchor to
 // the bow, and the boat lies beyond it. Radii are rounded up and distances down, so rounding never
 // shows more room than there is.
-import ./feet { BoatLength, Chain, Feet, Position }
+import ./feet { BoatLength, Chain, Clearance, Feet, Position }
 
 // The depth at any state of the tide.
 pub type Water = Feet where 0 <= it <= 560
@@ -39,6 +39,15 @@ pub fn distance(a: Position, b: Position) -> Distance {
 
 // The open water between two circles. It's negative if they overlap.
 pub fn gap(a: Circle, b: Circle) -> Feet { distance(a.center, b.center) - a.radius - b.radius }
+
+// Compares the gap without taking a square root, since it's asked of every pair on the chart.
+pub fn has_gap(a: Circle, b: Circle, least: Clearance) -> Bool {
+  claim result == (gap(a, b) >= least)
+
+  (east, north) = ((a.center.east - b.center.east).units, (a.center.north - b.center.north).units)
+  needed = (a.radius + b.radius + least).units
+  east * east + north * north >= needed * needed
+}
 
 pub proof fn distance_is_mutual(a: Position, b: Position) { claim distance(a, b) == distance(b, a) }
 

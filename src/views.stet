@@ -4,10 +4,10 @@ import error
 import json { Json }
 import server/http
 import server/store
-import ./chart { Chart }
 import ./feet { Chain, Depth, Feet, Position }
 import ./hazards { Hazards }
 import ./mooring { Boat, BoatChanges, Number, Proposal, Swing }
+import ./plot { Plot }
 import ./review
 
 pub data BoatView is Json { name: Text, length: Feet, draft: Feet, chain: Feet }
@@ -29,16 +29,16 @@ pub data MooringView {
 pub MooringView is Json { writes_null = true }
 
 // Fails with 404 if there's no such mooring.
-pub fn mooring(chart: Chart, number: Number) -> MooringView {
-  row = chart.mooring(number)
+pub fn mooring(plot: Plot, number: Number) -> MooringView {
+  row = plot.chart.mooring(number)
   MooringView {
     number,
     owner: row.owner,
     anchor: row.anchor,
     depth: row.depth,
     boat: row.boat.map(boat_view),
-    swing: row.swing(chart.harbor),
-    hazards: hazards.find(chart, number, row),
+    swing: row.swing(plot.chart.harbor),
+    hazards: hazards.find(plot, number, row),
   }
 }
 
@@ -55,16 +55,16 @@ pub ProposalView is Json { writes_null = true }
 
 // The mooring's held proposal, judged against the chart as it is now. Fails with 404 if it has
 // none.
-pub fn proposal(chart: Chart, number: Number) -> ProposalView {
-  Proposal { id, changes, proposed_at } = error.found(chart.held.get(number))
-  (current, boat) = (chart.mooring(number), chart.proposed_boat(number, changes))
+pub fn proposal(plot: Plot, number: Number) -> ProposalView {
+  Proposal { id, changes, proposed_at } = error.found(plot.chart.held.get(number))
+  (current, boat) = (plot.chart.mooring(number), plot.chart.proposed_boat(number, changes))
   ProposalView {
     id,
     number,
     changes,
     proposed_at,
-    hazards: review.objections(chart, number, current, boat),
-    longest_chain: review.longest_chain(chart, number, current, boat),
+    hazards: review.objections(plot, number, current, boat),
+    longest_chain: review.longest_chain(plot, number, current, boat),
   }
 }
 

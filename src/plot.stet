@@ -1,0 +1,27 @@
+// A chart with every boat's circle worked out. One request may compare each circle with thousands
+// of others, and reading a row each time would be most of its work.
+import ./chart { Chart }
+import ./mooring { Number }
+import ./swing { Circle }
+
+pub data Plotted { number: Number, circle: Circle }
+
+// The circles are those at low water, in the order of their numbers.
+pub type Plot { pub readonly chart: read Chart, pub readonly circles: List<Plotted> }
+  claim every plotted in @circles { circle_at(@chart, plotted.number) == plotted.circle }
+  claim every number: Number {
+    if circle_at(@chart, number) is not none { @circles.any(plotted => plotted.number == number) }
+  }
+
+spec fn circle_at(chart: Chart, number: Number) -> Circle? { chart.moorings.row(number)?.circle() }
+
+pub fn Plot.new(chart: Chart) -> Plot {
+  claim identical(result.chart, chart)
+
+  var circles = List<Plotted>()
+  for row in chart.moorings.all() {
+    if row.value().circle() is some(circle) { circles.push(Plotted { number: row.key(), circle }) }
+  }
+
+  Plot { chart, circles }
+}
