@@ -53,7 +53,8 @@ fn add(caller: Harbormaster, request: Request, new: NewMooring) -> Response {
 }
 
 // A null owner leaves the mooring with none.
-data MooringChanges is Json { depth: Depth?, owner: Text?? }
+data MooringChanges { depth: Depth?, owner: Text?? }
+MooringChanges is Json { null_is_none = false }
 
 fn change(
   caller: Harbormaster,

@@ -43,6 +43,7 @@ test "the harbormaster edits one field and leaves the others" {
     expect hal.patch("/moorings/1", `{"depth":12.5}`).text_at("owner") == ann.id
     expect ann.client.patch("/moorings/1", `{"depth":40}`).status() == 403
     expect hal.patch("/moorings/1", `{"depth":40,"owner":"nobody"}`).status() == 400
+    expect hal.patch("/moorings/1", `{"depth":null}`).status() == 400
     expect hal.patch("/moorings/2", `{"depth":40}`).status() == 404
     expect hal.patch("/moorings/1", `{"owner":null}`).json_at("owner") == "null"
     expect ann.client.get("/moorings/1").json_at("depth") == "12.5"
