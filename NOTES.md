@@ -28,3 +28,22 @@ Each has the answer that the program uses for now.
 4. A position that I measured as a diver is always recorded, even when it reveals a collision.
 5. A waiver lapses when either boat's circle grows, whoever's edit made it grow.
 6. Nobody else's edit undoes mine, and nobody edits a field that isn't theirs.
+
+## Other rules
+- A new chart has a tide range of 10 feet, a swing clearance of 10 and a keel clearance of 1, until
+  the harbormaster sets the real ones.
+- A gap that's exactly the clearance is enough.
+- A mooring with no boat has no circle, so it takes no room and none is kept for it.
+- Of two edits to the same field, the one that arrives later stands. That goes for surveys too.
+- A mooring has at most one held proposal. It ends when another is held, when an accepted change
+  sets one of the same fields, when the boat is taken off, or when the mooring changes owner.
+- A boat stays on the chart when its mooring changes owner.
+- The longest workable chain leaves the boat with no hazard at all, counting the waivers that would
+  survive. For a proposal whose chain was too short, it's longer than the one that was asked for.
+- A smaller tide range widens the circles at high water, so it ends waivers all over the harbor.
+- A waiver ends when either boat is taken off. It stands when an anchor is corrected, but covers
+  only the clearance that it names. One that has ended is gone from the list, and nobody is told.
+- A waiver is refused if the circles are already closer than it allows.
+- Accepting a proposal grants waivers only for the named neighbors that it does crowd.
+- Removing a mooring removes its surveys.
+- Accounts can't be deleted, and a harbormaster can't be demoted.
