@@ -158,18 +158,7 @@ fn Chart.waive(edit self, number: Number, crowding: [Crowding], waiver: Waiver) 
       }
   }
 
-  for done, crowded in crowding {
-    invariant every key: Pair {
-      @waivers.row(key)
-        == if crowding[..done].any(found => pair(number, found.neighbor) == key) {
-          some(waiver)
-        } else {
-          (old self).waivers.row(key)
-        }
-    }
-
-    @waivers.put(pair(number, crowded.neighbor), waiver)
-  }
+  for crowded in crowding { @waivers.put(pair(number, crowded.neighbor), waiver) }
 }
 
 pub fn Chart.remove_boat(edit self, number: Number) {

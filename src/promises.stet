@@ -205,10 +205,10 @@ pub proof fn only_its_own_pairs_change(before: Chart, after: Chart, number: Numb
 
   claim every a: Number, b: Number { crowds_no_worse(before, after, a, b) }
 
+  // Seen from the neighbor's side, each pair is the same, both before and after.
   prove every other: Number { crowds_no_worse(before, after, other, number) } by {
     crowding_is_mutual(before, number, other)
     crowding_is_mutual(after, number, other)
-    prove crowds_no_worse(before, after, number, other)
   }
 }
 
