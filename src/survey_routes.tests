@@ -1,5 +1,5 @@
 import tasks
-import server/scenarios
+import server/scenarios { main_host, power_loss, start }
 import ./scenes { harbormaster, moor, new_diver, survey, with_server }
 
 with scenarios
@@ -51,5 +51,25 @@ test "an owner, a diver and the harbormaster edit one mooring at once, and every
 
     merged = ann.get("/moorings/1")
     expect merged.json_at("anchor.east") == "7.0" and merged.json_at("swing.low_water") == "70.0"
+  })
+}
+
+// `set_disk_fault(:full)` would fail even the writes that use the store's reserve.
+test "a position is recorded when the disk is too full for an owner's edit" {
+  owner_is_first = each(true, false)
+  with_server(() => {
+    hal = harbormaster()
+    (ann, dee) = (moor(hal, "ann", 1, east: 0), new_diver(hal, "dee").client)
+    main_host().edit_disk(disk => disk.free_bytes = 0)
+    if owner_is_first {
+      expect ann.patch("/moorings/1/boat", `{"chain":45}`).status() == 507
+    }
+
+    expect survey(dee, 1, east: 7).status() == 201
+    expect ann.patch("/moorings/1/boat", `{"chain":45}`).status() == 507
+
+    power_loss()
+    start([])
+    expect ann.get("/moorings/1").json_at("anchor.east") == "7.0"
   })
 }
