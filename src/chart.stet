@@ -27,6 +27,11 @@ pub fn Chart.mooring(self, number: Number) -> Mooring { error.found(@moorings.ge
 
 // Returns false if the number is taken.
 pub fn Chart.add_mooring(edit self, number: Number, anchor: Position, depth: Depth) -> Bool {
+  claim identical(self, Chart { ..old self, moorings: @moorings })
+  claim promises.others_are_unchanged(old self, self, number)
+  claim result == not (old self).moorings.has(number)
+  claim @moorings.row(number) == ((old self).moorings.row(number) else Mooring { anchor, depth })
+
   if @moorings.has(number) { return false }
   @moorings.insert(number, Mooring { anchor, depth })
   true
@@ -34,6 +39,16 @@ pub fn Chart.add_mooring(edit self, number: Number, anchor: Position, depth: Dep
 
 // A boat has to be taken off first, so that none drops off the chart by a slip of a number.
 pub fn Chart.remove_mooring(edit self, number: Number) {
+  claim promises.others_are_unchanged(old self, self, number)
+  claim identical(@waivers, (old self).waivers)
+  claim succeeds == ((old self).moorings.row(number) is some(was) and was.boat is none)
+  claim if fails { identical(self, old self) }
+  claim if succeeds {
+    @moorings.row(number) is none
+      and @held.row(number) is none
+      and every id: Text { @surveys.row((number, id)) is none }
+  }
+
   if @mooring(number).boat is not none {
     fail error.conflict("a boat is on that mooring", code: "occupied")
   }
@@ -46,7 +61,7 @@ pub fn Chart.remove_mooring(edit self, number: Number) {
 pub fn Chart.set_harbor(edit self, harbor: Harbor) {
   claim promises.waivers_last_until_growth(old self, self)
   claim promises.growth_ends_waivers(old self, self)
-  claim @harbor == harbor and identical(@moorings, (old self).moorings)
+  claim identical(self, Chart { ..old self, harbor, waivers: @waivers })
 
   before = copy self
   @harbor = harbor
@@ -55,15 +70,23 @@ pub fn Chart.set_harbor(edit self, harbor: Harbor) {
 
 pub fn Chart.set_depth(edit self, number: Number, depth: Depth) {
   claim promises.growth_ends_waivers(old self, self)
-  claim promises.others_are_unchanged(old self, self, number)
-  claim if (old self).moorings.row(number) is some(was) {
-    succeeds and @moorings.row(number) == Mooring { ..was, depth }
+  claim identical(@held, (old self).held)
+  claim match (old self).moorings.row(number) {
+    some(was) => succeeds and promises.sets_only(old self, self, number, Mooring { ..was, depth })
+    none => fails and identical(self, old self)
   }
 
   @put(number, Mooring { ..@mooring(number), depth })
 }
 
 pub fn Chart.set_owner(edit self, number: Number, owner: Text?) {
+  claim match (old self).moorings.row(number) {
+    some(was) => succeeds
+      and promises.sets_only(old self, self, number, Mooring { ..was, owner })
+      and @held.row(number) == if owner == was.owner { (old self).held.row(number) } else { none }
+    none => fails and identical(self, old self)
+  }
+
   current = @mooring(number)
   if owner != current.owner { @drop_proposal(number) }
   @put(number, Mooring { ..current, owner })
@@ -119,7 +142,12 @@ pub fn Chart.accept(edit self, number: Number, id: Str, offer: WaiverOffer?) {
   @drop_proposal(number)
 }
 
-pub fn Chart.drop_proposal(edit self, number: Number) { @held.remove(number) }
+pub fn Chart.drop_proposal(edit self, number: Number) {
+  claim identical(self, Chart { ..old self, held: @held })
+  claim @held.row(number) is none and promises.others_are_unchanged(old self, self, number)
+
+  @held.remove(number)
+}
 
 // The only way that a boat gets on the chart, or is changed. Returns false, and changes nothing, if
 // there's an objection that the offer doesn't cover.
@@ -162,6 +190,13 @@ fn Chart.waive(edit self, number: Number, crowding: [Crowding], waiver: Waiver) 
 }
 
 pub fn Chart.remove_boat(edit self, number: Number) {
+  claim match (old self).moorings.row(number) {
+    some(was) => succeeds
+      and promises.sets_only(old self, self, number, Mooring { ..was, boat: none })
+      and @held.row(number) is none
+    none => fails and identical(self, old self)
+  }
+
   @put(number, Mooring { ..@mooring(number), boat: none })
   @drop_proposal(number)
 }
@@ -173,15 +208,31 @@ pub fn Chart.record_survey(edit self, number: Number, id: Text, survey: Survey) 
     succeeds
       and @moorings.row(number) == Mooring { ..was, anchor: survey.anchor }
       and @surveys.row((number, id)) == survey
+      and promises.waivers_last_until_growth(old self, self)
   }
 
   claim promises.others_are_unchanged(old self, self, number)
+  claim identical(@held, (old self).held)
+  claim every earlier: Text {
+    if (old self).surveys.row((number, earlier)) is some(kept) {
+      @surveys.row((number, earlier)) == kept
+    }
+  }
 
   @put(number, Mooring { ..@mooring(number), anchor: survey.anchor })
   @surveys.insert((number, id), survey)
 }
 
 pub fn Chart.grant_waiver(edit self, a: Number, b: Number, waiver: Waiver) {
+  claim identical(self, Chart { ..old self, waivers: @waivers })
+  claim succeeds
+    == (a != b and promises.gap_between(old self, a, b) is some(room) and room >= waiver.clearance)
+  claim if succeeds {
+    promises.sets_only_waiver(old self, self, a, b, waiver)
+  } else {
+    identical(self, old self)
+  }
+
   (first, second) = (@mooring(a).circle(), @mooring(b).circle())
   if a != b and first is some(one) and second is some(other) {
     if swing.gap(one, other) < waiver.clearance {
@@ -194,12 +245,16 @@ pub fn Chart.grant_waiver(edit self, a: Number, b: Number, waiver: Waiver) {
   }
 }
 
-pub fn Chart.revoke_waiver(edit self, a: Number, b: Number) { @waivers.remove(pair(a, b)) }
+pub fn Chart.revoke_waiver(edit self, a: Number, b: Number) {
+  claim identical(self, Chart { ..old self, waivers: @waivers })
+  claim promises.sets_only_waiver(old self, self, a, b, none)
+
+  @waivers.remove(pair(a, b))
+}
 
 // Every edit of a mooring goes through here, so that no waiver is overlooked.
 fn Chart.put(edit self, number: Number, take mooring: Mooring) {
-  claim @moorings.row(number) == mooring and promises.others_are_unchanged(old self, self, number)
-  claim promises.waivers_last_until_growth(old self, self)
+  claim promises.sets_only(old self, self, number, mooring) and identical(@held, (old self).held)
 
   before = copy self
   @moorings.put(number, mooring)

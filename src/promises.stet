@@ -3,7 +3,7 @@
 import ./chart { Chart }
 import ./feet { Chain, Feet }
 import ./harbor { Harbor }
-import ./mooring { Boat, Mooring, Number, Waiver }
+import ./mooring { Boat, Mooring, Number, Pair, Waiver }
 import ./review { WaiverOffer }
 import ./swing
 
@@ -115,9 +115,40 @@ pub spec fn rides_no_worse(before: Chart, after: Chart, number: Number) -> Bool 
     and (if is_too_short(after.harbor, now) { old_boat is some(was) and boat.chain >= was.chain })
 }
 
+// The harbor's figures are as they were, and so are every other mooring's fields, held proposal and
+// surveys.
 pub spec fn others_are_unchanged(before: Chart, after: Chart, number: Number) -> Bool {
   after.harbor == before.harbor and every other: Number {
-    other == number or after.moorings.row(other) == before.moorings.row(other)
+    if other != number {
+      after.moorings.row(other) == before.moorings.row(other)
+        and after.held.row(other) == before.held.row(other)
+        and every id: Text {
+          after.surveys.row((other, id)) == before.surveys.row((other, id))
+        }
+    }
+  }
+}
+
+// The mooring now has these fields. Nothing else has changed, apart from the waivers that lapse for
+// that, and perhaps its own held proposal.
+pub spec fn sets_only(before: Chart, after: Chart, number: Number, mooring: Mooring) -> Bool {
+  after.moorings.row(number) == mooring
+    and others_are_unchanged(before, after, number)
+    and waivers_last_until_growth(before, after)
+    and identical(after.surveys, before.surveys)
+}
+
+// That pair's waiver is now this one, or none, and every other pair's is as it was.
+pub spec fn sets_only_waiver(
+  before: Chart,
+  after: Chart,
+  a: Number,
+  b: Number,
+  waiver: Waiver?,
+) -> Bool {
+  every key: Pair {
+    after.waivers.row(key)
+      == if key == (min(a, b), max(a, b)) { waiver } else { before.waivers.row(key) }
   }
 }
 
