@@ -105,9 +105,18 @@ pub fn Chart.propose(edit self, number: Number, proposal: Proposal) -> Bool {
   claim promises.does_no_harm(old self, self)
   claim promises.growth_ends_waivers(old self, self)
   claim promises.others_are_unchanged(old self, self, number)
+  claim identical(@surveys, (old self).surveys)
   claim if (old self).moorings.row(number) is some(was)
       and proposal.changes.applied_to(was.boat) is some(boat) {
-    succeeds and promises.is_outcome(old self, self, number, boat, result)
+    succeeds
+      and result == promises.is_acceptable(old self, number, boat, none)
+      and if result {
+        promises.is_moored(old self, self, number, boat, none)
+      } else {
+        identical(self, Chart { ..old self, held: @held }) and @held.row(number) == proposal
+      }
+  } else {
+    fails and identical(self, old self)
   }
 
   if not @try_boat(number, @proposed_boat(number, proposal.changes), offer: none) {
@@ -129,6 +138,18 @@ pub fn Chart.accept(edit self, number: Number, id: Str, offer: WaiverOffer?) {
   claim promises.does_no_harm(old self, self)
   claim promises.growth_leaves_only_offered_waivers(old self, self, number, offer)
   claim promises.others_are_unchanged(old self, self, number)
+  claim identical(@surveys, (old self).surveys)
+  claim if (old self).held.row(number) is some(waiting)
+      and waiting.id == id
+      and (old self).moorings.row(number) is some(was)
+      and waiting.changes.applied_to(was.boat) is some(boat)
+      and promises.is_acceptable(old self, number, boat, offer) {
+    succeeds
+      and promises.is_moored(old self, self, number, boat, offer)
+      and @held.row(number) is none
+  } else {
+    fails and identical(self, old self)
+  }
 
   proposal = error.found(@held.get(number))
   if proposal.id != id {
@@ -155,8 +176,12 @@ fn Chart.try_boat(edit self, number: Number, boat: Boat, offer: WaiverOffer?) ->
   claim promises.does_no_harm(old self, self)
   claim promises.growth_leaves_only_offered_waivers(old self, self, number, offer)
   claim promises.others_are_unchanged(old self, self, number)
-  claim if (old self).moorings.has(number) {
-    succeeds and promises.is_outcome(old self, self, number, boat, result)
+  claim identical(self, Chart { ..old self, moorings: @moorings, waivers: @waivers })
+  claim succeeds == (old self).moorings.has(number)
+  claim if promises.is_acceptable(old self, number, boat, offer) {
+    succeeds and result and promises.is_moored(old self, self, number, boat, offer)
+  } else {
+    (fails or not result) and identical(self, old self)
   }
 
   current = @mooring(number)

@@ -61,6 +61,11 @@ pub fn BoatChanges.applied_to(self, boat: Boat?) -> Boat? {
       and now.length == (@length else was.length)
       and now.draft == (@draft else was.draft)
       and now.chain == (@chain else was.chain)
+  } else if (@name, @length, @draft, @chain)
+      is (some(name), some(length), some(draft), some(chain)) {
+    result == Boat { name, length, draft, chain }
+  } else {
+    result is none
   }
 
   Boat {

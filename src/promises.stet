@@ -154,14 +154,16 @@ pub spec fn sets_only_waiver(
 
 // The waivers are the same, less each one that has a boat which has grown or gone.
 pub spec fn waivers_last_until_growth(before: Chart, after: Chart) -> Bool {
-  every a: Number, b: Number {
-    after.waivers.row((a, b))
-      == if keeps_its_circles(before, after, a) and keeps_its_circles(before, after, b) {
-        before.waivers.row((a, b))
-      } else {
-        none
-      }
-  }
+  every a: Number, b: Number { lasts_until_growth(before, after, a, b) }
+}
+
+spec fn lasts_until_growth(before: Chart, after: Chart, a: Number, b: Number) -> Bool {
+  after.waivers.row((a, b))
+    == if keeps_its_circles(before, after, a) and keeps_its_circles(before, after, b) {
+      before.waivers.row((a, b))
+    } else {
+      none
+    }
 }
 
 pub spec fn growth_leaves_only_offered_waivers(
@@ -180,20 +182,64 @@ pub spec fn growth_leaves_only_offered_waivers(
   }
 }
 
-// A boat that's safe is accepted. One that's accepted changes nothing else of its mooring's, and
-// one that's held changes neither the mooring nor a waiver.
-pub spec fn is_outcome(
+// Whether the boat may go on that mooring. Each hazard that it would have is one that it makes no
+// worse, or else is crowding that the offer covers.
+pub spec fn is_acceptable(chart: Chart, number: Number, boat: Boat, offer: WaiverOffer?) -> Bool {
+  was = chart.moorings.row(number) else return false
+  proposed = Mooring { ..was, boat }
+  (if is_too_shallow(chart.harbor, proposed) {
+    was.boat is some(old_boat) and boat.draft <= old_boat.draft
+  })
+    and (if is_too_short(chart.harbor, proposed) {
+      was.boat is some(old_boat) and boat.chain >= old_boat.chain
+    })
+    and every neighbor: Number {
+      if needs_waiver(chart, number, proposed, neighbor) {
+        offer is some(terms)
+          and terms.neighbors.has(neighbor)
+          and gap(proposed, chart.moorings.row(neighbor)) is some(room)
+          and room >= terms.clearance
+      }
+    }
+}
+
+pub spec fn needs_waiver(
+  chart: Chart,
+  number: Number,
+  proposed: Mooring,
+  neighbor: Number,
+) -> Bool {
+  would_crowd(chart, number, proposed, neighbor)
+    and not fits_old_circles(chart, number, chart.harbor, proposed)
+}
+
+// The boat is on that mooring, whose other fields are as they were. It has the offered waiver with
+// each neighbor that needed one, and the other waivers last until growth.
+pub spec fn is_moored(
   before: Chart,
   after: Chart,
   number: Number,
   boat: Boat,
-  is_accepted: Bool,
+  offer: WaiverOffer?,
 ) -> Bool {
   was = before.moorings.row(number) else return false
-  if is_accepted { return after.moorings.row(number) == Mooring { ..was, boat } }
-  not is_safe(before, number, Mooring { ..was, boat })
-    and after.moorings.row(number) == was
-    and identical(after.waivers, before.waivers)
+  now = Mooring { ..was, boat }
+  after.moorings.row(number) == now and every a: Number, b: Number {
+    if (a == number and a < b and needs_waiver(before, a, now, b))
+        or (b == number and a < b and needs_waiver(before, b, now, a)) {
+      offer is some(terms) and after.waivers.row((a, b)) == Waiver { clearance: terms.clearance }
+    } else {
+      lasts_until_growth(before, after, a, b)
+    }
+  }
+}
+
+// So `is_acceptable` can't be too strict: a boat that would have no hazard is never held.
+pub proof fn a_safe_boat_is_acceptable(chart: Chart, number: Number, boat: Boat) {
+  claim if chart.moorings.row(number) is some(was)
+      and is_safe(chart, number, Mooring { ..was, boat }) {
+    is_acceptable(chart, number, boat, none)
+  }
 }
 
 // The harm, whatever the clearances and the waivers say: two circles that were apart come to touch.
