@@ -195,8 +195,7 @@ fn Chart.try_boat(edit self, number: Number, boat: Boat, offer: WaiverOffer?) ->
     @waive(number, crowding, Waiver { clearance: terms.clearance })
   }
 
-  prove every other: Number { promises.crowds_no_worse(old self, self, number, other) }
-  proof promises.only_its_own_pairs_change(old self, self, number)
+  proof promises.an_acceptable_boat_does_no_harm(old self, self, number, boat, offer)
   true
 }
 

@@ -84,6 +84,22 @@ pub spec fn is_workable(
   is_safe(chart, number, Mooring { ..current, boat: Boat { ..boat, chain } })
 }
 
+// The answer works, and no longer chain does. If it's none, no chain does.
+pub spec fn is_longest_workable(
+  chart: Chart,
+  number: Number,
+  current: Mooring,
+  boat: Boat,
+  answer: Chain?,
+) -> Bool {
+  (if answer is some(chain) { is_workable(chart, number, current, boat, chain) })
+    and every chain: Chain {
+      if is_workable(chart, number, current, boat, chain) {
+        answer is some(longest) and chain <= longest
+      }
+    }
+}
+
 pub spec fn gap_between(chart: Chart, a: Number, b: Number) -> Feet? {
   gap(chart.moorings.row(a), chart.moorings.row(b))
 }
@@ -187,20 +203,24 @@ pub spec fn growth_leaves_only_offered_waivers(
 pub spec fn is_acceptable(chart: Chart, number: Number, boat: Boat, offer: WaiverOffer?) -> Bool {
   was = chart.moorings.row(number) else return false
   proposed = Mooring { ..was, boat }
-  (if is_too_shallow(chart.harbor, proposed) {
+  would_ride_no_worse(chart.harbor, was, boat) and every neighbor: Number {
+    if needs_waiver(chart, number, proposed, neighbor) {
+      offer is some(terms)
+        and terms.neighbors.has(neighbor)
+        and gap(proposed, chart.moorings.row(neighbor)) is some(room)
+        and room >= terms.clearance
+    }
+  }
+}
+
+pub spec fn would_ride_no_worse(harbor: Harbor, was: Mooring, boat: Boat) -> Bool {
+  proposed = Mooring { ..was, boat }
+  (if is_too_shallow(harbor, proposed) {
     was.boat is some(old_boat) and boat.draft <= old_boat.draft
   })
-    and (if is_too_short(chart.harbor, proposed) {
+    and (if is_too_short(harbor, proposed) {
       was.boat is some(old_boat) and boat.chain >= old_boat.chain
     })
-    and every neighbor: Number {
-      if needs_waiver(chart, number, proposed, neighbor) {
-        offer is some(terms)
-          and terms.neighbors.has(neighbor)
-          and gap(proposed, chart.moorings.row(neighbor)) is some(room)
-          and room >= terms.clearance
-      }
-    }
 }
 
 pub spec fn needs_waiver(
@@ -270,8 +290,27 @@ pub proof fn no_change_runs_a_boat_aground(before: Chart, after: Chart, number: 
   }
 }
 
+// Nor can `is_acceptable` be too lax.
+pub proof fn an_acceptable_boat_does_no_harm(
+  before: Chart,
+  after: Chart,
+  number: Number,
+  boat: Boat,
+  offer: WaiverOffer?,
+) {
+  require is_acceptable(before, number, boat, offer), is_moored(before, after, number, boat, offer)
+  require others_are_unchanged(before, after, number)
+
+  claim does_no_harm(before, after)
+  claim growth_leaves_only_offered_waivers(before, after, number, offer)
+
+  prove every other: Number { crowds_no_worse(before, after, number, other) }
+
+  only_its_own_pairs_change(before, after, number)
+}
+
 // After an edit of one mooring, it's enough to look from that mooring at each neighbor.
-pub proof fn only_its_own_pairs_change(before: Chart, after: Chart, number: Number) {
+proof fn only_its_own_pairs_change(before: Chart, after: Chart, number: Number) {
   require others_are_unchanged(before, after, number)
   require every other: Number { crowds_no_worse(before, after, number, other) }
   require every a: Number, b: Number {

@@ -11,6 +11,22 @@ import ./swing
 // The hazards that hold a proposal. One that's on the chart already, and that the proposal makes no
 // worse, isn't among them, or nobody could take in chain after a collision was found.
 pub fn objections(plot: Plot, number: Number, current: Mooring, boat: Boat) -> Hazards {
+  proved require plot.chart.moorings.row(number) == current
+
+  claim (result.grounding is none and result.short_chain is none)
+    == promises.would_ride_no_worse(plot.chart.harbor, current, boat)
+  claim every objection in result.crowding {
+    promises.needs_waiver(plot.chart, number, Mooring { ..current, boat }, objection.neighbor)
+      and promises.gap(Mooring { ..current, boat }, plot.chart.moorings.row(objection.neighbor))
+        == objection.gap
+  }
+
+  claim every neighbor: Number {
+    if promises.needs_waiver(plot.chart, number, Mooring { ..current, boat }, neighbor) {
+      result.crowding.any(objection => objection.neighbor == neighbor)
+    }
+  }
+
   proposed = Mooring { ..current, boat }
   var found = hazards.find(plot, number, proposed)
   harbor = plot.chart.harbor
@@ -33,15 +49,7 @@ pub fn WaiverOffer.covers(self, crowding: Crowding) -> Bool {
 
 // The longest chain on which this boat would have no hazard at all, or none if no length would do.
 pub fn longest_chain(plot: Plot, number: Number, current: Mooring, boat: Boat) -> Chain? {
-  claim if result is some(chain) {
-    promises.is_workable(plot.chart, number, current, boat, chain)
-  }
-
-  claim every chain: Chain {
-    if promises.is_workable(plot.chart, number, current, boat, chain) {
-      result is some(longest) and chain <= longest
-    }
-  }
+  claim promises.is_longest_workable(plot.chart, number, current, boat, result)
 
   // Past this length, more chain can only add crowding, so the workable lengths are one range.
   shortest: Chain = max(current.high_water(plot.chart.harbor), 0.1)

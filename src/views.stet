@@ -8,6 +8,7 @@ import ./feet { Chain, Depth, Feet, Position }
 import ./hazards { Hazards }
 import ./mooring { Boat, BoatChanges, Number, Proposal, Swing }
 import ./plot { Plot }
+import ./promises
 import ./review
 
 pub data BoatView is Json { name: Text, length: Feet, draft: Feet, chain: Feet }
@@ -30,6 +31,15 @@ pub MooringView is Json { writes_null = true }
 
 // Fails with 404 if there's no such mooring.
 pub fn mooring(plot: Plot, number: Number) -> MooringView {
+  claim if plot.chart.moorings.row(number) is some(charted) {
+    succeeds
+      and result.hazards.is_empty() == promises.is_safe(plot.chart, number, charted)
+      and every neighbor: Number {
+        result.hazards.crowding.any(found => found.neighbor == neighbor)
+          == promises.is_crowded(plot.chart, number, neighbor)
+      }
+  }
+
   row = plot.chart.mooring(number)
   MooringView {
     number,
@@ -56,6 +66,14 @@ pub ProposalView is Json { writes_null = true }
 // The mooring's held proposal, judged against the chart as it is now. Fails with 404 if it has
 // none.
 pub fn proposal(plot: Plot, number: Number) -> ProposalView {
+  claim if plot.chart.held.row(number) is some(waiting)
+      and plot.chart.moorings.row(number) is some(charted)
+      and waiting.changes.applied_to(charted.boat) is some(proposed) {
+    succeeds
+      and promises.is_longest_workable(plot.chart, number, charted, proposed, result.longest_chain)
+      and result.hazards.is_empty() == promises.is_acceptable(plot.chart, number, proposed, none)
+  }
+
   Proposal { id, changes, proposed_at } = error.found(plot.chart.held.get(number))
   (current, boat) = (plot.chart.mooring(number), plot.chart.proposed_boat(number, changes))
   ProposalView {
