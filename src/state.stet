@@ -3,6 +3,7 @@ import server/saved_state { Tx }
 import server/store
 import ./access
 import ./chart { Chart }
+import ./safeguards
 
 pub type State { pub chart: Chart = Chart() }
 pub State is store.Tables
@@ -18,6 +19,18 @@ pub State is saved_state.Stored {
   fn rules(before: State, after: State, edit tx: Tx) {
     // A new table won't compile until it's listed here.
     Chart { harbor, moorings, surveys, held, waivers } = after.chart
+
+    kept_room = tx.keeps_rule(
+      "no boat is given a circle that crowds a neighbor without a waiver",
+      safeguards.larger_boats_have_room(before.chart, after.chart),
+    )
+    proved require kept_room
+
+    kept_afloat = tx.keeps_rule(
+      "no boat is given a draft that's too deep, or a chain that's too short",
+      safeguards.boats_ride_no_worse(before.chart, after.chart),
+    )
+    proved require kept_afloat
 
     within_rights = (harbor == before.chart.harbor or access.is_harbormaster(tx))
       and moorings.all_changes(

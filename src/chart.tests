@@ -1,0 +1,97 @@
+// Edits with the slips that a later one might have, to show that `State.rules` refuses them.
+// They're here because no other file may write the chart's tables. Most are made by the
+// harbormaster, who has the right to every field.
+import server/saved_state
+import ./access { Role }
+import ./feet { Clearance, Coordinate }
+import ./state { State }
+
+// In 30 feet of water, its circle's radius is 60 feet at low water and 50 at high.
+const tern = Boat { name: "Tern", length: 20, draft: 4, chain: 50 }
+
+fn at(east: Coordinate) -> Position { Position { east, north: 0 } }
+
+// Ann's boats are on moorings 1 and 2, with this much water between their circles. 3 is empty.
+fn neighbors(gap: Coordinate) -> Chart {
+  var chart = Chart()
+  chart.moorings.put(1, Mooring { anchor: at(0), depth: 30, owner: "ann", boat: tern })
+  chart.moorings.put(2, Mooring { anchor: at(120 + gap), depth: 30, owner: "ann", boat: tern })
+  chart.moorings.put(3, Mooring { anchor: at(-125), depth: 30, owner: "ann" })
+  chart
+}
+
+// The name of the first rule that the edit breaks.
+fn broken_rule<E>(
+  chart: Chart,
+  make_edit: fn(edit Chart) fails E,
+  user_id: Str = "hal",
+  role: Role = :harbormaster,
+) -> Text? {
+  before = State { chart: copy chart }
+  var after = copy before, tx = saved_state.fake_tx(user_id, Moment.epoch(), role.rank)
+  make_edit(edit after.chart)
+  saved_state.run_rules(before, after, edit tx)
+  copy (try tx.broken_rule).text()
+}
+
+fn Chart.force_boat(edit self, number: Number, boat: Boat) {
+  @put(number, Mooring { ..@mooring(number), boat })
+}
+
+fn rule_broken_by_boat(chart: Chart, number: Number, boat: Boat) -> Text? {
+  broken_rule(chart, edited => edited.force_boat(number, boat))
+}
+
+const crowding_rule = "no boat is given a circle that crowds a neighbor without a waiver"
+const riding_rule = "no boat is given a draft that's too deep, or a chain that's too short"
+
+test "a circle may grow as far as the clearance, and no farther" {
+  (chart, number) = (neighbors(gap: 15), each(1, 2))
+  expect rule_broken_by_boat(chart, number, Boat { ..tern, length: 25 }) is none
+  expect rule_broken_by_boat(chart, number, Boat { ..tern, length: 25.1 }) == crowding_rule
+}
+
+test "a new boat needs the whole clearance" {
+  expect rule_broken_by_boat(neighbors(gap: 10), 3, Boat { ..tern, length: 15 }) is none
+  expect rule_broken_by_boat(neighbors(gap: 10), 3, Boat { ..tern, length: 15.1 }) == crowding_rule
+}
+
+test "a crowded circle may shrink, but may not grow at either tide" {
+  chart = neighbors(gap: -5)
+  expect rule_broken_by_boat(chart, 1, Boat { ..tern, name: "Loon" }) is none
+  expect rule_broken_by_boat(chart, 1, Boat { ..tern, chain: 49 }) is none
+
+  // The first grows only at low water, and the second only at high.
+  expect rule_broken_by_boat(chart, 1, Boat { ..tern, chain: 40, length: 34 }) == crowding_rule
+  expect rule_broken_by_boat(chart, 1, Boat { ..tern, chain: 60, length: 8 }) == crowding_rule
+}
+
+test "a waiver makes room for a larger boat only down to its own clearance" {
+  (clearance, expected) = each<(Clearance, Text?)>((5, none), (5.1, crowding_rule))
+  expect expected == broken_rule(neighbors(gap: 10), chart => {
+    chart.force_boat(2, Boat { ..tern, length: 25 })
+    chart.waivers.put((1, 2), Waiver { clearance })
+  })
+}
+
+test "two boats that clash aren't let in by one change" {
+  expect crowding_rule == broken_rule(neighbors(gap: 20), chart => {
+    for number in 1..=2 { chart.force_boat(number, Boat { ..tern, length: 28 }) }
+  })
+}
+
+test "a draft needs the keel clearance, and a chain has to reach high water" {
+  (chart, number, small) = (neighbors(gap: 10), each(1, 3), Boat { ..tern, length: 10 })
+  expect rule_broken_by_boat(chart, number, Boat { ..small, draft: 29, chain: 40 }) is none
+  expect rule_broken_by_boat(chart, number, Boat { ..small, draft: 29.1 }) == riding_rule
+  expect rule_broken_by_boat(chart, number, Boat { ..small, chain: 39.9 }) == riding_rule
+}
+
+test "a boat that's too deep and on too short a chain may be eased, but not made worse" {
+  var chart = neighbors(gap: 100)
+  chart.set_harbor(Harbor { ..starting_harbor, tide_range: 25, keel_clearance: 28 })
+  expect rule_broken_by_boat(chart, 1, Boat { ..tern, name: "Loon" }) is none
+  expect rule_broken_by_boat(chart, 1, Boat { ..tern, draft: 3.9, chain: 50.1 }) is none
+  expect rule_broken_by_boat(chart, 1, Boat { ..tern, draft: 4.1 }) == riding_rule
+  expect rule_broken_by_boat(chart, 1, Boat { ..tern, chain: 49.9 }) == riding_rule
+}

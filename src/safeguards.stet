@@ -1,0 +1,59 @@
+// The tests that `State.rules` makes of every change, whichever edit or route it came from. They
+// look only at the chart before and after, and share nothing with the edits but the geometry.
+import ./chart { Chart }
+import ./harbor { Harbor }
+import ./mooring { Boat, Mooring, Number }
+import ./promises
+import ./swing { Circle, radius }
+
+// Rule 1. A depth, a tide or a survey may crowd a boat, so a boat is compared with the one that it
+// replaced as if both lay in today's water.
+pub fn larger_boats_have_room(before: Chart, after: Chart) -> Bool {
+  after.moorings.all_changes(before.moorings, (number, was, now) => {
+    mooring = now else return true
+    boat = mooring.boat else return true
+    (was?.boat is some(old_boat) and swings_no_wider(boat, old_boat, mooring, after.harbor))
+      or has_room(after, number)
+  })
+}
+
+fn swings_no_wider(boat: Boat, old_boat: Boat, mooring: Mooring, harbor: Harbor) -> Bool {
+  (low, high) = (mooring.depth, mooring.depth + harbor.tide_range)
+  radius(boat.chain, boat.length, low) <= radius(old_boat.chain, old_boat.length, low)
+    and radius(boat.chain, boat.length, high) <= radius(old_boat.chain, old_boat.length, high)
+}
+
+// Whether the boat keeps the clearance from each neighbor, or else that pair's waived one.
+fn has_room(chart: Chart, number: Number) -> Bool {
+  claim result == every neighbor: Number { not promises.is_crowded(chart, number, neighbor) }
+
+  own = circle(chart.moorings.get(number)) else return true
+  for row in chart.moorings.all() {
+    neighbor = row.key()
+    theirs = circle(row.value()) else continue
+    if neighbor == number or swing.has_gap(own, theirs, chart.harbor.swing_clearance) { continue }
+    waiver = chart.waivers.get((min(number, neighbor), max(number, neighbor)))
+    if waiver is some(terms) and swing.has_gap(own, theirs, terms.clearance) { continue }
+    prove promises.is_crowded(chart, number, neighbor)
+    return false
+  }
+
+  true
+}
+
+fn circle(mooring: Mooring?) -> Circle? {
+  Mooring { anchor, depth, boat, .. } = try mooring
+  Boat { chain, length, .. } = try boat
+  Circle { center: anchor, radius: radius(chain, length, depth) }
+}
+
+// Rule 2. A boat that's too near the bottom got no deeper, and a short chain got no shorter.
+pub fn boats_ride_no_worse(before: Chart, after: Chart) -> Bool {
+  Harbor { tide_range, keel_clearance, .. } = after.harbor
+  after.moorings.all_changes(before.moorings, (_, was, now) => {
+    Mooring { depth, boat, .. } = now else return true
+    Boat { draft, chain, .. } = boat else return true
+    (draft + keel_clearance <= depth or (was?.boat is some(old_boat) and draft <= old_boat.draft))
+      and (chain >= depth + tide_range or (was?.boat is some(old_boat) and chain >= old_boat.chain))
+  })
+}
