@@ -24,6 +24,12 @@ pub fn is_diver(tx: Tx) -> Bool { tx.role >= Role.diver.rank }
 
 pub fn is_harbormaster(tx: Tx) -> Bool { tx.role >= Role.harbormaster.rank }
 
+// A route's caller has been tested for its role already, but the proofs of `State.rules` only know
+// what's tested inside the change.
+pub fn check_role(tx: Tx, role: Role) {
+  if tx.role < role.rank { fail error.forbidden() }
+}
+
 pub fn may_edit_boat(tx: Tx, mooring: Mooring) -> Bool {
   mooring.owner == tx.user_id or is_harbormaster(tx)
 }

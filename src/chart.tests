@@ -44,6 +44,7 @@ fn rule_broken_by_boat(chart: Chart, number: Number, boat: Boat) -> Text? {
 
 const crowding_rule = "no boat is given a circle that crowds a neighbor without a waiver"
 const riding_rule = "no boat is given a draft that's too deep, or a chain that's too short"
+const apart_rule = "an edit of one person's fields leaves the others' as they were"
 
 test "a circle may grow as far as the clearance, and no farther" {
   (chart, number) = (neighbors(gap: 15), each(1, 2))
@@ -94,4 +95,46 @@ test "a boat that's too deep and on too short a chain may be eased, but not made
   expect rule_broken_by_boat(chart, 1, Boat { ..tern, draft: 3.9, chain: 50.1 }) is none
   expect rule_broken_by_boat(chart, 1, Boat { ..tern, draft: 4.1 }) == riding_rule
   expect rule_broken_by_boat(chart, 1, Boat { ..tern, chain: 49.9 }) == riding_rule
+}
+
+test "not even the harbormaster's edit of one person's field may change another's" {
+  chart = neighbors(gap: 100)
+  was = chart.mooring(1)
+  expect broken_rule(chart, edited => edited.put(1, Mooring { ..was, depth: 31, owner: "bo" }))
+    is none
+
+  now = each(
+    Mooring { ..was, depth: 31, boat: none },
+    Mooring { ..was, owner: "bo", boat: Boat { ..tern, chain: 45 } },
+    Mooring { ..was, anchor: at(1), owner: none },
+    Mooring { ..was, anchor: at(1), boat: none },
+  )
+  expect broken_rule(chart, edited => edited.put(1, now)) == apart_rule
+}
+
+test "only an empty mooring may be removed" {
+  expect broken_rule(neighbors(gap: 10), chart => chart.moorings.remove(3)) is none
+  expect broken_rule(neighbors(gap: 10), chart => chart.moorings.remove(1)) == apart_rule
+}
+
+fn survey_by(diver: Str, east: Coordinate) -> Survey {
+  Survey { anchor: at(east), diver, recorded_at: Moment.epoch() }
+}
+
+test "a survey is charted under its diver's name, and only another one overrides it" {
+  var chart = neighbors(gap: 10)
+  chart.record_survey(1, "s", survey_by("dee", east: 50))
+  expect broken_rule(chart, edited => edited.record_survey(1, "t", survey_by("hal", east: 60)))
+    is none
+  expect broken_rule(chart, edited => edited.put(1, Mooring { ..chart.mooring(1), anchor: at(0) }))
+    == "an anchor is moved only by a survey"
+
+  slip = each(0..4)
+  expect "a diver's survey is charted, and is never changed"
+    == broken_rule(chart, edited => match slip {
+      0 => edited.record_survey(1, "t", survey_by("dee", east: 60))
+      1 => edited.surveys.put((1, "t"), survey_by("hal", east: 60))
+      2 => edited.surveys.put((1, "s"), survey_by("hal", east: 50))
+      else => edited.surveys.remove((1, "s"))
+    })
 }

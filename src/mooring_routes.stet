@@ -43,7 +43,8 @@ fn show(_: SignedIn<Text>, request: Request, number: Number) -> MooringView {
 data NewMooring is Json { number: Number, anchor: Position, depth: Depth }
 
 fn add(caller: Harbormaster, request: Request, new: NewMooring) -> Response {
-  database.write(request, caller, (state, _) => {
+  database.write(request, caller, (state, tx) => {
+    access.check_role(tx, :harbormaster)
     if not state.chart.add_mooring(new.number, new.anchor, new.depth) {
       fail error.conflict("another mooring has that number", code: "number_taken")
     }
@@ -63,6 +64,7 @@ fn change(
   changes: MooringChanges,
 ) -> Response {
   database.write(request, caller, (state, tx) => {
+    access.check_role(tx, :harbormaster)
     if changes.depth is some(depth) { state.chart.set_depth(number, depth) }
     if changes.owner is some(owner) {
       if owner is some(id) and tx.members.get(id) is none {
@@ -77,7 +79,8 @@ fn change(
 }
 
 fn remove(caller: Harbormaster, request: Request, number: Number) -> Response {
-  database.write(request, caller, (state, _) => {
+  database.write(request, caller, (state, tx) => {
+    access.check_role(tx, :harbormaster)
     state.chart.remove_mooring(number)
     http.empty(204)
   })

@@ -46,7 +46,8 @@ fn accept(
   number: Number,
   acceptance: Acceptance,
 ) -> Response {
-  database.write(request, caller, (state, _) => {
+  database.write(request, caller, (state, tx) => {
+    access.check_role(tx, :harbormaster)
     state.chart.accept(number, acceptance.id, acceptance.waiver)
     http.json_of(200, views.mooring(Plot(state.chart), number))
   })

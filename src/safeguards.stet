@@ -57,3 +57,24 @@ pub fn boats_ride_no_worse(before: Chart, after: Chart) -> Bool {
       and (chain >= depth + tide_range or (was?.boat is some(old_boat) and chain >= old_boat.chain))
   })
 }
+
+// Rule 4: nobody, not even the harbormaster, overrides a measured position but by another.
+pub fn moved_anchors_were_surveyed(before: Chart, after: Chart) -> Bool {
+  after.moorings.all_changes(before.moorings, (number, old_row, new_row) => {
+    (some(was), some(now)) = (old_row, new_row) else return true
+    now.anchor == was.anchor
+      or after.surveys.count_under(number) > before.surveys.count_under(number)
+  })
+}
+
+// Rule 6. The harbormaster has the right to every field, so rights alone wouldn't notice an edit of
+// a depth that also put back an old boat. A mooring isn't removed from under a boat, either.
+pub fn edits_stay_apart(before: Chart, after: Chart) -> Bool {
+  after.moorings.all_changes(before.moorings, (_, old_row, new_row) => {
+    was = old_row else return true
+    now = new_row else return was.boat is none
+    now == Mooring { ..was, boat: now.boat }
+      or now == Mooring { ..was, anchor: now.anchor }
+      or now == Mooring { ..was, depth: now.depth, owner: now.owner }
+  })
+}

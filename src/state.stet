@@ -45,17 +45,33 @@ pub State is saved_state.Stored {
         (_, _, now) => now is none or access.is_harbormaster(tx),
       )
 
-    tx.guard_rule("nobody edits a field that isn't theirs", within_rights)
+    kept_rights = tx.keeps_rule("nobody edits a field that isn't theirs", within_rights)
+    proved require kept_rights
+
+    kept_apart = tx.keeps_rule(
+      "an edit of one person's fields leaves the others' as they were",
+      safeguards.edits_stay_apart(before.chart, after.chart),
+    )
+    proved require kept_apart
 
     surveys_are_charted = surveys.all_changes(before.chart.surveys, ((number, _), was, now) => {
       if not moorings.has(number) { return now is none }  // Its history goes with a mooring.
       was is none
         and now is some(survey)
         and access.is_diver(tx)
+        and survey.diver == tx.user_id
         and moorings.get(number)?.anchor == survey.anchor
     })
 
-    tx.guard_rule("a diver's survey is charted, and is never changed", surveys_are_charted)
+    kept_surveys =
+      tx.keeps_rule("a diver's survey is charted, and is never changed", surveys_are_charted)
+    proved require kept_surveys
+
+    kept_anchors = tx.keeps_rule(
+      "an anchor is moved only by a survey",
+      safeguards.moved_anchors_were_surveyed(before.chart, after.chart),
+    )
+    proved require kept_anchors
 
     tx.guard_rule(
       "the chart has at most 3,000 moorings",

@@ -13,18 +13,13 @@ fn propose(edit chart: Chart, number: Number, changes: BoatChanges) {
 
 // Moors a boat that belongs to Ann, well clear of the others.
 fn moor(edit chart: Chart, number: Number) {
-  _ = chart.add_mooring(number, origin, 30)
-  chart.record_survey(number, "s", survey_at(Position {
-    east: Feet.units(number * 2_000),
-    north: 0,
-  }))
-
+  _ = chart.add_mooring(number, Position { east: Feet.units(number * 2_000), north: 0 }, 30)
   chart.set_owner(number, "ann")
   propose(edit chart, number, BoatChanges { name: "Tern", length: 20, draft: 4, chain: 50 })
 }
 
-fn survey_at(anchor: Position) -> Survey {
-  Survey { anchor, diver: "dee", recorded_at: Moment.epoch() }
+fn survey_by(diver: Str, anchor: Position) -> Survey {
+  Survey { anchor, diver, recorded_at: Moment.epoch() }
 }
 
 // Whether the rules let this member make the edit, on a chart that has two of Ann's boats.
@@ -49,12 +44,16 @@ test "a boat and its proposal are edited only by its owner or the harbormaster" 
 }
 
 test "an anchor is moved only by a diver, and no survey is added without one" {
-  expect is_allowed("dee", :diver, chart => chart.record_survey(1, "t", survey_at(origin)))
-  expect not is_allowed("ann", :owner, chart => chart.record_survey(1, "t", survey_at(origin)))
+  expect is_allowed("dee", :diver, chart => chart.record_survey(1, "t", survey_by("dee", origin)))
   expect not is_allowed(
     "ann",
     :owner,
-    chart => chart.record_survey(1, "t", survey_at(chart.mooring(1).anchor)),
+    chart => chart.record_survey(1, "t", survey_by("ann", origin)),
+  )
+  expect not is_allowed(
+    "ann",
+    :owner,
+    chart => chart.record_survey(1, "t", survey_by("ann", chart.mooring(1).anchor)),
   )
 }
 

@@ -31,6 +31,7 @@ data Measurement is Json { anchor: Position }
 
 fn record(diver: Diver, request: Request, number: Number, measured: Measurement) -> Response {
   database.write(request, diver.caller, (state, tx) => {
+    access.check_role(tx, :diver)
     tx.allow_when_full()  // A measurement is recorded even when other writes are turned away.
     survey = Survey { anchor: measured.anchor, diver: tx.user_id, recorded_at: tx.now }
     state.chart.record_survey(number, tx.new_id(), survey)

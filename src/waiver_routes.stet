@@ -39,7 +39,8 @@ fn grant(
   neighbor: Number,
   terms: Terms,
 ) -> Response {
-  database.write(request, caller, (state, _) => {
+  database.write(request, caller, (state, tx) => {
+    access.check_role(tx, :harbormaster)
     waiver = Waiver { clearance: terms.clearance }
     state.chart.grant_waiver(number, neighbor, waiver)
     http.json_of(200, view(pair(number, neighbor), waiver))
@@ -47,7 +48,8 @@ fn grant(
 }
 
 fn revoke(caller: Harbormaster, request: Request, number: Number, neighbor: Number) -> Response {
-  database.write(request, caller, (state, _) => {
+  database.write(request, caller, (state, tx) => {
+    access.check_role(tx, :harbormaster)
     _ = error.found(state.chart.waivers.get(pair(number, neighbor)))
     state.chart.revoke_waiver(number, neighbor)
     http.empty(204)
