@@ -137,6 +137,10 @@ pub fn Chart.propose(edit self, number: Number, proposal: Proposal) -> Bool {
 pub fn Chart.accept(edit self, number: Number, id: Str, offer: WaiverOffer?) {
   claim promises.does_no_harm(old self, self)
   claim promises.growth_leaves_only_offered_waivers(old self, self, number, offer)
+  claim if succeeds {
+    promises.no_waiver_is_outgrown(old self, self, by_harbormaster: true)
+  }
+
   claim promises.others_are_unchanged(old self, self, number)
   claim identical(@surveys, (old self).surveys)
   claim if (old self).held.row(number) is some(waiting)

@@ -3,7 +3,7 @@
 // harbormaster, who has the right to every field.
 import server/saved_state
 import ./access { Role }
-import ./feet { Clearance, Coordinate }
+import ./feet { BoatLength, Clearance, Coordinate }
 import ./state { State }
 
 // In 30 feet of water, its circle's radius is 60 feet at low water and 50 at high.
@@ -44,6 +44,7 @@ fn rule_broken_by_boat(chart: Chart, number: Number, boat: Boat) -> Text? {
 
 const crowding_rule = "no boat is given a circle that crowds a neighbor without a waiver"
 const riding_rule = "no boat is given a draft that's too deep, or a chain that's too short"
+const lapsing_rule = "a waiver lapses when either boat grows or goes"
 const apart_rule = "an edit of one person's fields leaves the others' as they were"
 
 test "a circle may grow as far as the clearance, and no farther" {
@@ -95,6 +96,80 @@ test "a boat that's too deep and on too short a chain may be eased, but not made
   expect rule_broken_by_boat(chart, 1, Boat { ..tern, draft: 3.9, chain: 50.1 }) is none
   expect rule_broken_by_boat(chart, 1, Boat { ..tern, draft: 4.1 }) == riding_rule
   expect rule_broken_by_boat(chart, 1, Boat { ..tern, chain: 49.9 }) == riding_rule
+}
+
+fn waived_neighbors(gap: Coordinate) -> Chart {
+  var chart = neighbors(gap)
+  chart.grant_waiver(1, 2, Waiver { clearance: 5 })
+  chart
+}
+
+// Gives the mooring these fields, and forgets about its waivers.
+fn rule_broken_by_row(chart: Chart, number: Number, now: Mooring) -> Text? {
+  broken_rule(chart, edited => edited.moorings.put(number, now))
+}
+
+test "a waiver doesn't outlast either boat, or its growth at either tide" {
+  (chart, number) = (waived_neighbors(gap: 50), each(1, 2))
+  was = chart.mooring(number)
+  now = each(
+    Mooring { ..was, boat: Boat { ..tern, chain: 40, length: 34 } },
+    Mooring { ..was, boat: Boat { ..tern, chain: 60, length: 8 } },
+    Mooring { ..was, depth: 29.9 },
+    Mooring { ..was, boat: none },
+  )
+  expect rule_broken_by_row(chart, number, now) == lapsing_rule
+  expect broken_rule(chart, edited => edited.put(number, now)) is none
+}
+
+test "a waiver outlasts a circle that shrinks, and another boat's growth" {
+  chart = waived_neighbors(gap: 50)
+  expect rule_broken_by_row(chart, 1, Mooring { ..chart.mooring(1), depth: 31 }) is none
+  expect rule_broken_by_row(chart, 3, Mooring {
+    ..chart.mooring(3),
+    boat: Boat { ..tern, length: 5 },
+  }) is none
+}
+
+test "a waiver outlasts a larger tide, but not a smaller one" {
+  expect broken_rule(waived_neighbors(gap: 50), chart => chart.harbor.tide_range = 10.1) is none
+  expect broken_rule(waived_neighbors(gap: 50), chart => chart.harbor.tide_range = 9.9)
+    == lapsing_rule
+}
+
+fn with_longer_boat_held(take chart: Chart) -> Chart {
+  changes = BoatChanges { length: 22 }
+  chart.held.put(1, Proposal { id: "p", changes, proposed_at: Moment.epoch() })
+  chart
+}
+
+// Charts a boat of this length in place of the held one, and leaves the waivers as they are.
+fn Chart.accept_carelessly(edit self, length: BoatLength) {
+  @moorings.put(1, Mooring { ..@mooring(1), boat: Boat { ..tern, length } })
+  @drop_proposal(1)
+}
+
+test "only the harbormaster's acceptance renews a waiver, and only one that's needed" {
+  chart = with_longer_boat_held(waived_neighbors(gap: 10))
+  offer = WaiverOffer { neighbors: [2], clearance: each<Clearance>(4, 5) }
+  expect broken_rule(chart, edited => edited.accept(1, "p", offer)) is none
+
+  expect broken_rule(chart, edited => edited.accept_carelessly(22), "ann", :owner) == lapsing_rule
+  expect broken_rule(chart, edited => edited.accept_carelessly(23)) == lapsing_rule
+  roomy = with_longer_boat_held(waived_neighbors(gap: 12))
+  expect broken_rule(roomy, edited => edited.accept_carelessly(22)) == lapsing_rule
+}
+
+test "an owner's edit ends a waiver only by outgrowing it" {
+  chart = waived_neighbors(gap: 50)
+  expect broken_rule(
+    chart,
+    edited => edited.force_boat(1, Boat { ..tern, length: 21 }),
+    "ann",
+    :owner,
+  ) is none
+  expect broken_rule(chart, edited => edited.revoke_waiver(1, 2), "ann", :owner)
+    == "nobody edits a field that isn't theirs"
 }
 
 test "not even the harbormaster's edit of one person's field may change another's" {

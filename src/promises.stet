@@ -254,6 +254,41 @@ pub spec fn is_moored(
   }
 }
 
+// Each waiver that's left is between two boats that kept their circles, unless the harbormaster
+// has just granted it.
+pub spec fn no_waiver_is_outgrown(before: Chart, after: Chart, by_harbormaster: Bool) -> Bool {
+  every a: Number, b: Number {
+    may_stand(before, after, a, b, by_harbormaster) or after.waivers.row((a, b)) is none
+  }
+}
+
+pub spec fn may_stand(
+  before: Chart,
+  after: Chart,
+  a: Number,
+  b: Number,
+  by_harbormaster: Bool,
+) -> Bool {
+  (keeps_its_circles(before, after, a) and keeps_its_circles(before, after, b))
+    or (by_harbormaster and is_granted_anew(before, after, a, b))
+}
+
+// Accepting a proposal may grant the same clearance as the waiver that it ends, which leaves the
+// row as it was. It only does that for a pair that needs one.
+spec fn is_granted_anew(before: Chart, after: Chart, a: Number, b: Number) -> Bool {
+  after.waivers.row((a, b)) != before.waivers.row((a, b))
+    or (gap_between(after, a, b) is some(room)
+      and room < after.harbor.swing_clearance
+      and (was_accepted(before, after, a) or was_accepted(before, after, b)))
+}
+
+spec fn was_accepted(before: Chart, after: Chart, number: Number) -> Bool {
+  before.held.row(number) is some(proposal)
+    and after.held.row(number) is none
+    and after.moorings.row(number)?.boat
+      == proposal.changes.applied_to(before.moorings.row(number)?.boat)
+}
+
 // So `is_acceptable` can't be too strict: a boat that would have no hazard is never held.
 pub proof fn a_safe_boat_is_acceptable(chart: Chart, number: Number, boat: Boat) {
   claim if chart.moorings.row(number) is some(was)

@@ -78,6 +78,17 @@ test "the harbormaster accepts a held proposal by waiving each neighbor that it 
   })
 }
 
+test "a boat that outgrows its waiver is held again, and may be granted the same one" {
+  with_server(() => {
+    (hal, ann, _) = two_neighbors(apart: 130)
+    for body in [`{"length":22}`, `{"length":24}`] {
+      id = ann.patch("/moorings/1/boat", body).text_at("id")
+      expect accept_waiving(hal, id, [2], clearance: 5).status() == 200
+      expect ann.get("/waivers").json_at("items") == `[{"moorings":[1,2],"clearance":5.0}]`
+    }
+  })
+}
+
 test "no waiver lets in an overlap, a grounding or a short chain" {
   body = each(`{"length":30}`, `{"draft":30}`, `{"chain":39}`)
   with_server(() => {

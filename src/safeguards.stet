@@ -2,9 +2,9 @@
 // look only at the chart before and after, and share nothing with the edits but the geometry.
 import ./chart { Chart }
 import ./harbor { Harbor }
-import ./mooring { Boat, Mooring, Number }
+import ./mooring { Boat, Mooring, Number, Pair }
 import ./promises
-import ./swing { Circle, radius }
+import ./swing { Circle, Radius, radius }
 
 // Rule 1. A depth, a tide or a survey may crowd a boat, so a boat is compared with the one that it
 // replaced as if both lay in today's water.
@@ -65,6 +65,69 @@ pub fn moved_anchors_were_surveyed(before: Chart, after: Chart) -> Bool {
     now.anchor == was.anchor
       or after.surveys.count_under(number) > before.surveys.count_under(number)
   })
+}
+
+// Rule 5. Only the waivers of a boat that has grown or gone are judged, since a chart may have
+// thousands.
+pub fn outgrown_waivers_have_lapsed(before: Chart, after: Chart, by_harbormaster: Bool) -> Bool {
+  claim if promises.no_waiver_is_outgrown(before, after, by_harbormaster) { result }
+
+  if after.harbor.tide_range != before.harbor.tide_range {
+    return after.waivers.keys_in(:all).all(key => may_stand(before, after, key, by_harbormaster))
+  }
+
+  after.moorings.all_changes(before.moorings, (number, was, now) => {
+    if (was?.boat is none and now?.boat is none) or keeps_its_circles(before, after, number) {
+      return true
+    }
+
+    after.waivers.keys_in(:all).all(key => {
+      (key.0 != number and key.1 != number) or may_stand(before, after, key, by_harbormaster)
+    })
+  })
+}
+
+fn may_stand(before: Chart, after: Chart, key: Pair, by_harbormaster: Bool) -> Bool {
+  claim result == promises.may_stand(before, after, key.0, key.1, by_harbormaster)
+
+  not is_outgrown(before, after, key) or (by_harbormaster and is_granted_anew(before, after, key))
+}
+
+// Whether either of the pair's boats has grown or gone.
+pub fn is_outgrown(before: Chart, after: Chart, key: Pair) -> Bool {
+  not (keeps_its_circles(before, after, key.0) and keeps_its_circles(before, after, key.1))
+}
+
+fn keeps_its_circles(before: Chart, after: Chart, number: Number) -> Bool {
+  claim result == promises.keeps_its_circles(before, after, number)
+
+  (old_low, old_high) = radii(before, number) else return false
+  (low, high) = radii(after, number) else return false
+  low <= old_low and high <= old_high
+}
+
+fn radii(chart: Chart, number: Number) -> (Radius, Radius)? {
+  Mooring { depth, boat, .. } = try chart.moorings.get(number)
+  Boat { chain, length, .. } = try boat
+  (radius(chain, length, depth), radius(chain, length, depth + chart.harbor.tide_range))
+}
+
+// Accepting a proposal may grant the same clearance as the waiver that it ends, which leaves the
+// row as it was. It only does that for a pair that needs one.
+fn is_granted_anew(before: Chart, after: Chart, key: Pair) -> Bool {
+  if after.waivers.get(key) != before.waivers.get(key) { return true }
+  (a, b) = key
+  (some(first), some(second)) =
+    (circle(after.moorings.get(a)), circle(after.moorings.get(b))) else return false
+  not swing.has_gap(first, second, after.harbor.swing_clearance)
+    and (was_accepted(before, after, a) or was_accepted(before, after, b))
+}
+
+fn was_accepted(before: Chart, after: Chart, number: Number) -> Bool {
+  proposal = before.held.get(number) else return false
+  not after.held.has(number)
+    and after.moorings.get(number)?.boat
+      == proposal.changes.applied_to(before.moorings.get(number)?.boat)
 }
 
 // Rule 6. The harbormaster has the right to every field, so rights alone wouldn't notice an edit of

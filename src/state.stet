@@ -32,6 +32,16 @@ pub State is saved_state.Stored {
     )
     proved require kept_afloat
 
+    kept_lapsing = tx.keeps_rule(
+      "a waiver lapses when either boat grows or goes",
+      safeguards.outgrown_waivers_have_lapsed(
+        before.chart,
+        after.chart,
+        access.is_harbormaster(tx),
+      ),
+    )
+    proved require kept_lapsing
+
     within_rights = (harbor == before.chart.harbor or access.is_harbormaster(tx))
       and moorings.all_changes(
         before.chart.moorings,
@@ -40,10 +50,10 @@ pub State is saved_state.Stored {
       and held.all_changes(before.chart.held, (number, _, _) => {
         before.chart.moorings.get(number) is some(mooring) and access.may_edit_boat(tx, mooring)
       })
-      and waivers.all_changes(
-        before.chart.waivers,
-        (_, _, now) => now is none or access.is_harbormaster(tx),
-      )
+      and waivers.all_changes(before.chart.waivers, (key, _, now) => {
+        access.is_harbormaster(tx)
+          or (now is none and safeguards.is_outgrown(before.chart, after.chart, key))
+      })
 
     kept_rights = tx.keeps_rule("nobody edits a field that isn't theirs", within_rights)
     proved require kept_rights
