@@ -289,6 +289,49 @@ spec fn was_accepted(before: Chart, after: Chart, number: Number) -> Bool {
       == proposal.changes.applied_to(before.moorings.row(number)?.boat)
 }
 
+// Each waiver is between two boats, so none waits for the next boat on a mooring. Each held
+// proposal describes a whole boat, so none can make the list of them fail.
+pub spec fn is_sound(chart: Chart) -> Bool {
+  (every a: Number, b: Number {
+    if chart.waivers.row((a, b)) is not none { a < b and gap_between(chart, a, b) is not none }
+  })
+    and every number: Number {
+      if chart.held.row(number) is some(proposal) {
+        chart.moorings.row(number) is some(mooring)
+          and proposal.changes.applied_to(mooring.boat) is not none
+      }
+    }
+}
+
+pub proof fn a_new_chart_is_sound() { claim is_sound(Chart()) }
+
+// The harm, of any change at all. Only a new position or depth brings two circles to touch or
+// deepens their overlap, and only a new depth puts a keel on the bottom or farther into it.
+pub spec fn only_measurements_bring_harm(before: Chart, after: Chart) -> Bool {
+  (every a: Number, b: Number {
+    if a != b and gap_between(after, a, b) is some(now) and now <= 0 {
+      is_remeasured(before, after, a)
+        or is_remeasured(before, after, b)
+        or (gap_between(before, a, b) is some(was) and was <= now)
+    }
+  })
+    and every number: Number {
+      if after.moorings.row(number) is some(now)
+          and now.boat is some(boat)
+          and boat.draft >= now.depth {
+        before.moorings.row(number)?.boat is some(was) and was.draft >= boat.draft
+      }
+    }
+}
+
+// The same boat is there, but its anchor or its depth has been corrected.
+spec fn is_remeasured(before: Chart, after: Chart, number: Number) -> Bool {
+  before.moorings.row(number) is some(was)
+    and after.moorings.row(number) is some(now)
+    and now.boat == was.boat
+    and (now.anchor != was.anchor or now.depth != was.depth)
+}
+
 // So `is_acceptable` can't be too strict: a boat that would have no hazard is never held.
 pub proof fn a_safe_boat_is_acceptable(chart: Chart, number: Number, boat: Boat) {
   claim if chart.moorings.row(number) is some(was)

@@ -3,6 +3,7 @@ import server/saved_state { Tx }
 import server/store
 import ./access
 import ./chart { Chart }
+import ./promises
 import ./safeguards
 
 pub type State { pub chart: Chart = Chart() }
@@ -94,5 +95,15 @@ pub State is saved_state.Stored {
       waivers.size() <= max_waivers,
       message: "The chart has too many waivers.",
     )
+
+    // These never run. They're in the words of promises.stet, so a slip in a safeguard above can't
+    // hide a route that breaks one.
+    if not tx.skips_proof {
+      proved require promises.only_measurements_bring_harm(before.chart, after.chart)
+      proved require if promises.is_sound(before.chart) { promises.is_sound(after.chart) }
+      proved require if promises.is_sound(before.chart) {
+        promises.no_waiver_is_outgrown(before.chart, after.chart, access.is_harbormaster(tx))
+      }
+    }
   }
 }
