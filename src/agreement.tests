@@ -1,0 +1,230 @@
+// Sends the server a long run of edits in a small, crowded harbor, and compares all that it shows
+// with model.tests after each one. The proofs stop at the routes, so this is what notices one that
+// makes a fair edit but not the one that was asked for.
+import json { Json }
+import random { Rng }
+import sim
+import server/scenarios { TestClient, kill, start }
+import ./model { Anchor, Boat, Changes, Feet, Figures, Model }
+import ./scenes { Person, harbormaster, new_diver, sign_up, with_server }
+
+with scenarios
+
+data Radii { low_water: Feet, high_water: Feet }
+data Crowding { neighbor: Int }
+data Hazards { crowding: List<Crowding>, grounding: Shortfall?, short_chain: Shortfall? }
+data Shortfall { needed: Feet }
+
+data ShownMooring is Json {
+  number: Int,
+  owner: Text?,
+  anchor: Anchor,
+  depth: Feet,
+  boat: Boat?,
+  swing: Radii?,
+  hazards: Hazards,
+}
+
+data ShownProposal is Json { number: Int, changes: Changes }
+data ShownWaiver is Json { moorings: List<Int>, clearance: Feet }
+data ShownSurvey is Json { anchor: Anchor }
+
+fn listed<T: Json + Owned>(client: TestClient, path: Str) -> List<T> {
+  json.decode<List<T>>(client.get(path).json_at("items"))
+}
+
+fn Model.shown(self, number: Int) -> ShownMooring {
+  berth = @berths[number]
+  ShownMooring {
+    number,
+    owner: berth.owner,
+    anchor: berth.anchor,
+    depth: berth.depth,
+    boat: berth.boat,
+    swing: @radii(number).map(((low_water, high_water)) => Radii { low_water, high_water }),
+    hazards: Hazards {
+      crowding: @crowded_by(number).map(neighbor => Crowding { neighbor }),
+      grounding: if @is_shallow(berth) {
+        Shortfall { needed: @figures.keel_clearance }
+      } else {
+        none
+      },
+      short_chain: if @is_short(berth) {
+        Shortfall { needed: berth.depth + @figures.tide_range }
+      } else {
+        none
+      },
+    },
+  }
+}
+
+fn expect_agreement(model: Model, client: TestClient) {
+  numbers = model.berths.keys().sorted()
+  moorings = numbers.map(number => model.shown(number))
+  safe = Hazards { crowding: [], grounding: none, short_chain: none }
+  expect json.decode<Figures>(client.get("/harbor").body) == model.figures
+  expect listed<ShownMooring>(client, "/moorings") == moorings
+  expect listed<ShownMooring>(client, "/hazards") == moorings.filter(shown => shown.hazards != safe)
+  expect listed<ShownProposal>(client, "/proposals") == numbers.filter_map(number => ShownProposal {
+    number,
+    changes: try model.berths[number].held,
+  })
+
+  expect listed<ShownWaiver>(client, "/waivers") == model.waivers.keys().sorted().map(((a, b)) => {
+    ShownWaiver { moorings: [a, b], clearance: model.waivers[(a, b)] }
+  })
+
+  for number in numbers {
+    surveys = listed<ShownSurvey>(client, "/moorings/{number}/surveys")
+    expect surveys.map(shown => shown.anchor) == model.berths[number].surveys
+  }
+}
+
+type Run { model: Model, rng: Rng, hal: TestClient, diver: TestClient, owners: List<Person> }
+
+fn Run.pick<T: Copy + Owned>(edit self, choices: [T]) -> T {
+  copy choices[@rng.below(choices.size)]
+}
+
+fn Run.maybe<T: Copy + Owned>(edit self, choices: [T]) -> T? {
+  if @rng.below(3) == 0 { @pick(choices) } else { none }
+}
+
+// The moorings are at the corners of a triangle, about as close as the usual boats allow.
+fn Run.anchor_near(edit self, number: Int) -> Anchor {
+  corners: [(Feet, Feet)] = [(0, 0), (132, 0), (66, 115)]
+  (east, north) = corners[number - 1]
+  Anchor { east: east + @pick<Feet>([-4, 0, 0, 6.5]), north: north + @pick<Feet>([0, 3]) }
+}
+
+fn Run.add(edit self, number: Int) {
+  anchor = @anchor_near(number)
+  body = json.object().put("number", number).put("anchor", anchor).put("depth", 30).finish()
+  expect @hal.post("/moorings", body).status() == @model.add(number, anchor, 30)
+}
+
+fn Run.set_owner(edit self, number: Int) {
+  owner = @pick<Text?>([@owners[0].id, @owners[1].id, none])
+  body = "\{\"owner\":{json.encode(owner)}}"
+  expect @hal.patch("/moorings/{number}", body).status() == @model.set_owner(number, owner)
+}
+
+// Has the mooring's owner or the harbormaster make the call, once the other owners are refused it.
+fn Run.as_owner(edit self, number: Int, call: fn(TestClient) -> Int) -> Int {
+  var allowed: List<TestClient> = [@hal]
+  for person in @owners {
+    if @model.berths[number].owner == person.id {
+      allowed.push(person.client)
+    } else {
+      expect call(person.client) == 403
+    }
+  }
+
+  call(@pick(allowed))
+}
+
+fn Run.propose(edit self, number: Int) {
+  var changes = Changes {
+    name: @maybe<Text>(["Tern", "Loon"]),
+    length: @maybe<Feet>([12, 20, 22, 24, 27]),
+    draft: @maybe<Feet>([3, 4, 27.5, 29.1]),
+    chain: @maybe<Feet>([39, 42, 50, 52, 55]),
+  }
+
+  if @model.berths[number].boat is none and @rng.below(4) > 0 {
+    changes = Changes { name: "Tern", length: changes.length else 20, draft: 4, chain: 50 }
+  }
+
+  status = @as_owner(
+    number,
+    client => client.patch("/moorings/{number}/boat", json.encode(changes)).status(),
+  )
+  expect status == @model.propose(number, changes)
+}
+
+fn Run.accept(edit self, number: Int) {
+  held = @hal.get("/moorings/{number}/proposal")
+  var body = json.object().put("id", if held.status() == 200 { held.text_at("id") } else { "none" })
+  offer = @pick<(List<Int>, Feet)?>([none, ([1, 2, 3], 1), ([1, 2, 3], 5), ([2], 1)])
+  if offer is some((neighbors, clearance)) {
+    body =
+      body.object("waiver", json.object().put("neighbors", neighbors).put("clearance", clearance))
+  }
+
+  expect @hal.post("/moorings/{number}/proposal/accept", body.finish()).status()
+    == @model.accept(number, offer)
+}
+
+fn Run.set_figure(edit self) {
+  (was, value) = (@model.figures, @pick<Feet>([2, 10, 14]))
+  (name, figures) = @pick<(Text, Figures)>([
+    ("tide_range", Figures { ..was, tide_range: value }),
+    ("swing_clearance", Figures { ..was, swing_clearance: value }),
+    ("keel_clearance", Figures { ..was, keel_clearance: value }),
+  ])
+  expect @hal.patch("/harbor", json.object().put(name, value).finish()).status()
+    == @model.set_figures(figures)
+}
+
+fn Run.step(edit self) {
+  (number, other) = (@pick([1, 2, 3]), @pick([1, 2, 3]))
+  if not @model.berths.has(number) { return @add(number) }
+  (path, waiver_path) = ("/moorings/{number}", "/waivers/{number}/{other}")
+  match @rng.below(25) {
+    0..=7 => @propose(number)
+    8..=10 => @accept(number)
+    11..=13 => {
+      clearance = @pick<Feet>([1, 5, 12])
+      expect @hal.put(waiver_path, json.object().put("clearance", clearance).finish()).status()
+        == @model.grant(number, other, clearance)
+    }
+    14 => expect @hal.delete(waiver_path).status() == @model.revoke(number, other)
+    15 => expect @as_owner(number, client => client.delete("{path}/proposal").status())
+      == @model.withdraw(number)
+    16 => expect @as_owner(number, client => client.delete("{path}/boat").status())
+      == @model.take_off(number)
+    17 => expect @hal.delete(path).status() == @model.remove(number)
+    18 => @add(number)
+    19 => @set_owner(number)
+    20 => @set_figure()
+    21 => {
+      depth = @pick<Feet>([28, 30, 33, 41])
+      expect @hal.patch(path, json.object().put("depth", depth).finish()).status()
+        == @model.set_depth(number, depth)
+    }
+    22 | 23 => {
+      anchor = @anchor_near(number)
+      expect @diver.post("{path}/surveys", json.object().put("anchor", anchor).finish()).status()
+        == @model.survey(number, anchor)
+    }
+    else => {
+      kill()
+      start([])
+    }
+  }
+}
+
+test "the server agrees with a plain model of the chart" (seed: sim.Seed) {
+  set_time_limit(5m)
+  with_server(() => {
+    hal = harbormaster()
+    var run = Run {
+      model: Model { figures: Figures { tide_range: 10, swing_clearance: 10, keel_clearance: 1 } },
+      rng: random.new(seed),
+      hal,
+      diver: new_diver(hal, "dee").client,
+      owners: [sign_up("ann"), sign_up("bo")],
+    }
+
+    for number in 1..=3 {
+      run.add(number)
+      run.set_owner(number)
+      run.propose(number)
+    }
+
+    for _ in 0..80 {
+      run.step()
+      expect_agreement(run.model, run.diver)
+    }
+  })
+}

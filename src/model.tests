@@ -1,0 +1,197 @@
+// A slow, plain chart, written from SPEC.md and NOTES.md, for agreement.tests to compare the server
+// with. It shares no code with the server, and has to stay that way. Each edit returns the status
+// that its route should.
+import json { Json }
+
+pub type Feet = Decimal(1)
+
+pub data Boat is Json { name: Text, length: Feet, draft: Feet, chain: Feet }
+
+pub data Changes is Json {
+  name: Text? = none,
+  length: Feet? = none,
+  draft: Feet? = none,
+  chain: Feet? = none,
+}
+
+pub data Anchor is Json { east: Feet, north: Feet }
+pub data Figures is Json { tide_range: Feet, swing_clearance: Feet, keel_clearance: Feet }
+
+pub data Berth {
+  anchor: Anchor,
+  depth: Feet,
+  owner: Text? = none,
+  boat: Boat? = none,
+  held: Changes? = none,
+  surveys: List<Anchor> = [],
+}
+
+pub data Model {
+  figures: Figures,
+  berths: Map<Int, Berth> = Map(),
+  waivers: Map<(Int, Int), Feet> = Map(),
+}
+
+fn square(length: Feet) -> F64 { F64(length.units * length.units) }
+
+fn radius(boat: Boat, water: Feet) -> Feet {
+  reach = max(square(boat.chain) - square(water), 0.0).sqrt().ceil()
+  Feet.units(reach.to_int() else panic("out of range")) + boat.length
+}
+
+// At low water, and at high.
+pub fn Model.radii(self, number: Int) -> (Feet, Feet)? {
+  berth = try @berths.get(number)
+  boat = try berth.boat
+  (radius(boat, berth.depth), radius(boat, berth.depth + @figures.tide_range))
+}
+
+fn Model.gap(self, a: Int, b: Int) -> Feet? {
+  both_radii = (try @radii(a)).0 + (try @radii(b)).0
+  (from, to) = (@berths[a].anchor, @berths[b].anchor)
+  apart = (square(from.east - to.east) + square(from.north - to.north)).sqrt().floor()
+  Feet.units(apart.to_int() else panic("out of range")) - both_radii
+}
+
+pub fn Model.crowded_by(self, number: Int) -> List<Int> {
+  @berths.keys().sorted().filter(other => {
+    gap = @gap(number, other) else return false
+    waived = @waivers.get((min(number, other), max(number, other)))
+    other != number
+      and gap < @figures.swing_clearance
+      and not (waived is some(least) and gap >= least)
+  })
+}
+
+pub fn Model.is_shallow(self, berth: Berth) -> Bool {
+  berth.boat is some(boat) and berth.depth - boat.draft < @figures.keel_clearance
+}
+
+pub fn Model.is_short(self, berth: Berth) -> Bool {
+  berth.boat is some(boat) and boat.chain < berth.depth + @figures.tide_range
+}
+
+fn Model.fits_within(self, before: Model, number: Int) -> Bool {
+  (some(was), some(now)) = (before.radii(number), @radii(number)) else return false
+  now.0 <= was.0 and now.1 <= was.1
+}
+
+fn Model.change(edit self, make_edit: fn(edit Model)) {
+  before = copy self
+  make_edit(edit self)
+  after = copy self
+  @waivers.retain(((a, b), _) => after.fits_within(before, a) and after.fits_within(before, b))
+}
+
+// Charts the changed boat if nothing holds it. The offer has neighbors, and a clearance for them.
+fn Model.try_changes(edit self, number: Int, changes: Changes, offer: (List<Int>, Feet)?) -> Bool? {
+  was = copy @berths[number].boat
+  boat = Boat {
+    name: try (changes.name else was?.name),
+    length: try (changes.length else was?.length),
+    draft: try (changes.draft else was?.draft),
+    chain: try (changes.chain else was?.chain),
+  }
+
+  var after = copy self
+  after.change(model => model.berths[number].boat = boat)
+  is_deeper = boat.draft > (was?.draft else 0)
+  is_shorter = was is none or boat.chain < (was?.chain else 0)
+  if (is_deeper and after.is_shallow(after.berths[number]))
+      or (is_shorter and after.is_short(after.berths[number])) {
+    return false
+  }
+
+  if not after.fits_within(self, number) {
+    for other in after.crowded_by(number) {
+      (neighbors, clearance) = offer else return false
+      if not neighbors.has(other) or after.grant(number, other, clearance) != 200 { return false }
+    }
+  }
+
+  self = after
+  true
+}
+
+pub fn Model.propose(edit self, number: Int, changes: Changes) -> Int {
+  is_accepted = @try_changes(number, changes, none) else return 400
+  edit berth = @berths[number]
+  if not is_accepted {
+    berth.held = changes
+    return 202
+  }
+
+  if berth.held is some(held) and held.fields().any(field => changes.fields().has(field)) {
+    berth.held = none
+  }
+
+  200
+}
+
+fn Changes.fields(self) -> List<Int> {
+  are_set = [@name is not none, @length is not none, @draft is not none, @chain is not none]
+  [0, 1, 2, 3].filter(field => are_set[field])
+}
+
+pub fn Model.accept(edit self, number: Int, offer: (List<Int>, Feet)?) -> Int {
+  held = copy @berths[number].held else return 404
+  if @try_changes(number, held, offer) != true { return 409 }
+  _ = @withdraw(number)
+  200
+}
+
+pub fn Model.withdraw(edit self, number: Int) -> Int {
+  if @berths[number].held.take() is none { 404 } else { 204 }
+}
+
+pub fn Model.take_off(edit self, number: Int) -> Int {
+  @change(model => model.berths[number].boat = none)
+  @berths[number].held = none
+  204
+}
+
+pub fn Model.survey(edit self, number: Int, anchor: Anchor) -> Int {
+  @berths[number].anchor = anchor
+  @berths[number].surveys.insert(0, anchor)
+  201
+}
+
+pub fn Model.set_depth(edit self, number: Int, depth: Feet) -> Int {
+  @change(model => model.berths[number].depth = depth)
+  200
+}
+
+pub fn Model.set_owner(edit self, number: Int, owner: Text?) -> Int {
+  edit berth = @berths[number]
+  if owner != berth.owner { berth.held = none }
+  berth.owner = owner
+  200
+}
+
+pub fn Model.set_figures(edit self, figures: Figures) -> Int {
+  @change(model => model.figures = figures)
+  200
+}
+
+pub fn Model.add(edit self, number: Int, anchor: Anchor, depth: Feet) -> Int {
+  if @berths.has(number) { return 409 }
+  @berths[number] = Berth { anchor, depth }
+  201
+}
+
+pub fn Model.remove(edit self, number: Int) -> Int {
+  if @berths[number].boat is not none { return 409 }
+  _ = @berths.swap_remove(number)
+  204
+}
+
+pub fn Model.grant(edit self, a: Int, b: Int, clearance: Feet) -> Int {
+  if not @berths.has(b) { return 404 }
+  if not (a != b and @gap(a, b) is some(gap) and gap >= clearance) { return 409 }
+  @waivers[(min(a, b), max(a, b))] = clearance
+  200
+}
+
+pub fn Model.revoke(edit self, a: Int, b: Int) -> Int {
+  if @waivers.swap_remove((min(a, b), max(a, b))) is none { 404 } else { 204 }
+}
