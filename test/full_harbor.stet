@@ -62,6 +62,10 @@ fn waive(api: web.Client, index: Int) -> Bool {
   call(api, "PUT", path, `{"clearance":5}`).at("clearance").float() == 5.0
 }
 
+fn first_waiver(api: web.Client) -> List<Int> {
+  call(api, "GET", "/waivers?limit=1").at("items").item(0).at("moorings").decode<List<Int>>()
+}
+
 fn is_held_with_its_own_chain(api: web.Client, number: Int) -> Bool {
   call(api, "PATCH", "/moorings/{number}/boat", `{"chain":2000}`).at("longest_chain").float()
     == 50.0
@@ -92,6 +96,19 @@ fn main() {
   step("list proposals", () => count_items(api, "/proposals?limit=100") == 100)
   step("list waivers", () => count_items(api, "/waivers?limit=100") == 100)
   step("search a safe chart for hazards", () => count_items(api, "/hazards") == 0)
+  step("raise the tide, which leaves every waiver to be checked", () => {
+    _ = call(api, "PATCH", "/harbor", `{"tide_range":11}`)
+    first_waiver(api) == [1, 101]
+  })
+
+  step("shrink a boat and grow it back, which ends only its own waivers", () => {
+    for body in [`{"length":19}`, `{"length":20}`] {
+      _ = call(api, "PATCH", "/moorings/1/boat", body)
+    }
+
+    first_waiver(api) == [2, 101]
+  })
+
   step("record a survey", () => drag_to_origin(api, 1) == 0)
   step("lapse every waiver", () => {
     _ = call(api, "PATCH", "/harbor", `{"tide_range":9}`)
