@@ -382,8 +382,6 @@ pub proof fn an_acceptable_boat_does_no_harm(
   claim does_no_harm(before, after)
   claim growth_leaves_only_offered_waivers(before, after, number, offer)
 
-  prove every other: Number { crowds_no_worse(before, after, number, other) }
-
   only_its_own_pairs_change(before, after, number)
 }
 
@@ -402,7 +400,7 @@ proof fn only_its_own_pairs_change(before: Chart, after: Chart, number: Number) 
   // Seen from the neighbor's side, each pair is the same, both before and after.
   prove every other: Number { crowds_no_worse(before, after, other, number) } by {
     crowding_is_mutual(before, number, other)
-    crowding_is_mutual(after, number, other)
+    crowding_is_mutual(after, number, other)  // The prover can do without this, but a reader can't.
   }
 }
 

@@ -58,8 +58,6 @@ pub fn longest_chain(plot: Plot, number: Number, current: Mooring, boat: Boat) -
 
   var longest = shortest, too_long: Feet = max_chain + 0.1
   while too_long - longest > 0.1 {
-    invariant shortest <= longest < too_long <= max_chain + 0.1
-
     // The answer is always at least `longest`, and less than `too_long`.
     invariant promises.is_workable(plot.chart, number, current, boat, longest)
     invariant every chain: Chain {
