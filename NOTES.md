@@ -45,5 +45,7 @@ Each has the answer that the program uses for now.
   only the clearance that it names. One that has ended is gone from the list, and nobody is told.
 - A waiver is refused if the circles are already closer than it allows.
 - Accepting a proposal grants waivers only for the named neighbors that it does crowd.
+- When the store is full and other edits get 507, a survey is still recorded, for as long as the
+  store's small reserve lasts.
 - Removing a mooring removes its surveys.
 - Accounts can't be deleted, and a harbormaster can't be demoted.

@@ -63,27 +63,62 @@ to 100 items. A chart holds 3,000 moorings and 10,000 waivers, and src/feet.stet
 measurement's range.
 
 ## What's proved
-These hold for every chart. They're proved of the functions that the routes call, and take the
-store's tables on trust. src/promises.stet has the terms that the claims use.
+src/promises.stet has the terms that the claims use.
 
+**Of every route,** including any that's added later. These are in `State.rules`, in src/state.stet.
+All but the last two are also checked before each change is saved.
+
+- No boat is given a larger circle that crowds a neighbor without a waiver. None is given a deeper
+  draft that's too near the bottom, or a shorter chain that can't reach high water. A new boat has
+  none of those hazards.
+- When a circle grows or a boat goes, its waivers end, apart from those that the harbormaster grants
+  in that same change.
+- Nobody edits a field that isn't theirs. Even the harbormaster changes only one of a mooring's boat,
+  its anchor, or its depth and owner at a time, and can't remove a mooring from under a boat.
+- An anchor is moved only by a survey. A survey is charted under its diver's name, and is never
+  altered, or removed while its mooring is there.
+- Only a corrected position or depth brings two circles to touch, and only a corrected depth puts a
+  keel on the bottom.
+- No waiver is left without its two boats, and every held proposal describes a whole boat on a
+  mooring that's there.
+
+**Of each edit** in src/chart.stet, which the routes call:
+
+- It sets what it was given, and leaves the rest of that mooring's fields. It leaves every other
+  mooring's fields, held proposal and surveys. A waiver ends only if it's revoked, replaced or
+  outgrown, or one of its boats goes.
+- A proposal is accepted exactly when each hazard that it would have is one that it makes no worse,
+  so one with no hazard always is. One that's held is saved, and changes nothing else.
+- The harbormaster's acceptance goes through exactly when it names the held proposal, and its waiver
+  covers whatever still holds that. It charts the boat that was proposed, and grants waivers only
+  for the neighbors that need one.
 - An accepted proposal adds no crowding, grounding or short chain, and makes none worse. So two
   proposals are never both accepted if they clash, and no waiver lets one bring two circles to touch.
-- A proposal with no hazard is accepted, and changes no mooring's field but those of its boat that it
-  names. One that's held changes no mooring and no waiver.
-- The longest workable chain has no hazard, and no longer one is free of them. If none is reported,
-  none would work.
-- A mooring is found to have no hazards exactly when it has none, and each neighbor that it crowds is
-  found, with the right gap.
-- Nothing on the chart can refuse a survey of a mooring that's there, and it moves only that anchor.
-- When a proposal, a depth or the tide makes a circle grow, that boat's waivers end, apart from those
-  that the harbormaster grants in accepting that proposal.
+- Nothing on the chart can refuse a survey of a mooring that's there, or a depth for it.
+- A waiver is granted exactly when it's between two boats that have that much room.
+
+**Of what's reported,** up to the records in src/views.stet:
+
+- A held proposal's longest workable chain has no hazard, and no longer one is free of them. If none
+  is reported, none would work. It's shown with a hazard exactly when it would be held again.
+- A mooring is shown with no hazards exactly when it has none, and with just the neighbors that it
+  crowds. The gaps that are found for them are right.
 - A radius is the least that the chain can't get past, no tide makes it wider than at low water, and
   circles with a gap between them share no spot.
 
+**Where the proofs stop.** They take the store's tables and the caller's identity and role on trust,
+and say nothing of a call that panics or runs out of time. They don't say that a route makes the edit
+that was asked for, or sends its result. Of the rules for every route, the first, third and fourth
+are proved as src/state.stet, src/safeguards.stet and src/access.stet spell them out in code. That
+this code means what's said above is only tested.
+
 ## What's only tested, or checked as it runs
-- Who may edit which field, that a survey is never altered, and the chart's size are checked before
-  every change is saved.
-- Tested: the routes and their JSON, how long a held proposal is kept, that a change which only eases
-  a hazard is accepted, that the harbormaster's acceptance goes through when it should, granting and
-  revoking waivers, simultaneous edits, and crashes and disk faults.
+- The chart's size is checked before every change is saved.
+- src/chart.tests and src/state.tests break each checked rule on purpose, and see it refused.
+- src/agreement.tests compares the server with a plain model over long runs of edits. It and the
+  routes' own tests cover that each route makes the edit that was asked for, its JSON, the other
+  figures in a reply, and which accepted changes end a held proposal.
+- Also tested: signing in, each role's routes, generated requests, simultaneous edits, crashes and
+  disk faults, and that a survey is recorded on a full disk. That it's recorded when memory is full
+  isn't tested.
 - test/full_harbor.stet runs the built server on a full chart.

@@ -1,5 +1,6 @@
 // The tests that `State.rules` makes of every change, whichever edit or route it came from. They
-// look only at the chart before and after, and share nothing with the edits but the geometry.
+// look only at the chart before and after, and don't call the code that finds hazards or lapses
+// waivers, so one slip can't fool both.
 import ./chart { Chart }
 import ./harbor { Harbor }
 import ./mooring { Boat, Mooring, Number, Pair }
