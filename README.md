@@ -71,8 +71,8 @@ All but the last two are also checked before each change is saved.
 - No boat is given a larger circle that crowds a neighbor without a waiver. None is given a deeper
   draft that's too near the bottom, or a shorter chain that can't reach high water. A new boat has
   none of those hazards.
-- When a circle grows or a boat goes, its waivers end, apart from those that the harbormaster grants
-  in that same change.
+- When a circle grows or a boat goes, its waivers end. The exceptions are one that the harbormaster
+  sets in that same change, and one that's needed by a held proposal which they accept in it.
 - Nobody edits a field that isn't theirs. Even the harbormaster changes only one of a mooring's boat,
   its anchor, or its depth and owner at a time, and can't remove a mooring from under a boat.
 - An anchor is moved only by a survey. A survey is charted under its diver's name, and is never
