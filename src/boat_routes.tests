@@ -1,6 +1,6 @@
 import tasks
 import server/scenarios
-import ./scenes { boat, harbormaster, moor, sign_up, with_server }
+import ./scenes { boat, harbormaster, moor, sign_up, two_neighbors, with_server }
 
 with scenarios
 
@@ -120,5 +120,25 @@ test "no chain is offered for a boat that's too long or too deep" {
     expect ann.patch("/moorings/1/boat", `{"length":33.5}`).json_at("longest_chain") == "40.0"
     expect ann.patch("/moorings/1/boat", `{"length":33.6}`).json_at("longest_chain") == "null"
     expect ann.patch("/moorings/1/boat", `{"draft":30}`).json_at("longest_chain") == "null"
+  })
+}
+
+test "a boat that's already too near the bottom is still told its longest chain" {
+  (path, body) = each(("/harbor", `{"keel_clearance":2}`), ("/moorings/1", `{"depth":29.9}`))
+  with_server(() => {
+    (hal, ann, _) = two_neighbors(apart: 163)
+    expect ann.patch("/moorings/1/boat", `{"draft":29}`).status() == 200
+    expect hal.patch(path, body).status() == 200
+    expect ann.get("/moorings/1").json_at("hazards.grounding") != "null"
+
+    // Only the crowding holds this, so less chain is all that it needs.
+    held = ann.patch("/moorings/1/boat", `{"chain":90}`)
+    expect held.json_at("hazards.grounding") == "null"
+    expect held.json_at("longest_chain") == if path == "/harbor" { "78.9" } else { "78.8" }
+    taken_up = ann.patch("/moorings/1/boat", "\{\"chain\":{held.json_at("longest_chain")}}")
+    expect taken_up.status() == 200 and taken_up.int_at("hazards.crowding.size") == 0
+
+    // A deeper draft is held on any chain.
+    expect ann.patch("/moorings/1/boat", `{"draft":29.1}`).json_at("longest_chain") == "null"
   })
 }
