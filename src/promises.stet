@@ -74,6 +74,7 @@ pub spec fn is_safe(chart: Chart, number: Number, mooring: Mooring) -> Bool {
     and every neighbor: Number { not would_crowd(chart, number, mooring, neighbor) }
 }
 
+// The boat would be accepted on this chain, and has neither hazard that a chain can cause.
 pub spec fn is_workable(
   chart: Chart,
   number: Number,
@@ -81,7 +82,10 @@ pub spec fn is_workable(
   boat: Boat,
   chain: Chain,
 ) -> Bool {
-  is_safe(chart, number, Mooring { ..current, boat: Boat { ..boat, chain } })
+  proposed = Mooring { ..current, boat: Boat { ..boat, chain } }
+  is_acceptable(chart, number, Boat { ..boat, chain }, none)
+    and not is_too_short(chart.harbor, proposed)
+    and every neighbor: Number { not would_crowd(chart, number, proposed, neighbor) }
 }
 
 // The answer works, and no longer chain does. If it's none, no chain does.

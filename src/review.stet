@@ -49,6 +49,8 @@ pub fn WaiverOffer.covers(self, crowding: Crowding) -> Bool {
 
 // The longest chain on which this boat would have no hazard at all, or none if no length would do.
 pub fn longest_chain(plot: Plot, number: Number, current: Mooring, boat: Boat) -> Chain? {
+  proved require plot.chart.moorings.row(number) == current
+
   claim promises.is_longest_workable(plot.chart, number, current, boat, result)
 
   // Past this length, more chain can only add crowding, so the workable lengths are one range.
@@ -73,6 +75,8 @@ pub fn longest_chain(plot: Plot, number: Number, current: Mooring, boat: Boat) -
 }
 
 fn works(plot: Plot, number: Number, current: Mooring, boat: Boat, chain: Chain) -> Bool {
+  proved require plot.chart.moorings.row(number) == current
+
   claim result == promises.is_workable(plot.chart, number, current, boat, chain)
 
   hazards.find(plot, number, Mooring { ..current, boat: Boat { ..boat, chain } }).is_empty()
@@ -85,7 +89,7 @@ proof fn less_chain_is_workable(
   boat: Boat,
   short: Chain,
 ) {
-  require short >= current.depth + chart.harbor.tide_range
+  require chart.moorings.row(number) == current, short >= current.depth + chart.harbor.tide_range
 
   claim every long: Chain {
     if short <= long and promises.is_workable(chart, number, current, boat, long) {
