@@ -38,8 +38,10 @@ Each has the answer that the program uses for now.
 - A mooring has at most one held proposal. It ends when another is held, when an accepted change
   sets one of the same fields, when the boat is taken off, or when the mooring changes owner.
 - A boat stays on the chart when its mooring changes owner.
-- The longest workable chain leaves the boat with no hazard at all, counting the waivers that would
-  survive. For a proposal whose chain was too short, it's longer than the one that was asked for.
+- A chain is workable if the proposal would be accepted with it, it reaches high water, and it crowds
+  nobody, counting the waivers that would survive. So a boat that's already too near the bottom may
+  have one, unless its draft deepens. For a proposal whose chain was too short, the longest is longer
+  than the one that was asked for.
 - A smaller tide range widens the circles at high water, so it ends waivers all over the harbor.
 - A waiver ends when either boat is taken off. It stands when an anchor is corrected, but covers
   only the clearance that it names. One that has ended is gone from the list, and nobody is told.

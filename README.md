@@ -99,8 +99,9 @@ All but the last two are also checked before each change is saved.
 
 **Of what's reported,** up to the records in src/views.stet:
 
-- A held proposal's longest workable chain has no hazard, and no longer one is free of them. If none
-  is reported, none would work. It's shown with a hazard exactly when it would be held again.
+- With its longest workable chain, a held proposal would be accepted, crowd nobody and reach high
+  water. That's so of no longer chain, and of none at all if none is reported.
+- A held proposal is shown with a hazard exactly when it would be held again.
 - A mooring is shown with no hazards exactly when it has none, and with just the neighbors that it
   crowds. The gaps that are found for them are right.
 - A radius is the least that the chain can't get past, no tide makes it wider than at low water, and

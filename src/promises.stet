@@ -207,24 +207,28 @@ pub spec fn growth_leaves_only_offered_waivers(
 pub spec fn is_acceptable(chart: Chart, number: Number, boat: Boat, offer: WaiverOffer?) -> Bool {
   was = chart.moorings.row(number) else return false
   proposed = Mooring { ..was, boat }
-  would_ride_no_worse(chart.harbor, was, boat) and every neighbor: Number {
-    if needs_waiver(chart, number, proposed, neighbor) {
-      offer is some(terms)
-        and terms.neighbors.has(neighbor)
-        and gap(proposed, chart.moorings.row(neighbor)) is some(room)
-        and room >= terms.clearance
+  would_ground_no_worse(chart.harbor, was, boat)
+    and would_reach_no_worse(chart.harbor, was, boat)
+    and every neighbor: Number {
+      if needs_waiver(chart, number, proposed, neighbor) {
+        offer is some(terms)
+          and terms.neighbors.has(neighbor)
+          and gap(proposed, chart.moorings.row(neighbor)) is some(room)
+          and room >= terms.clearance
+      }
     }
+}
+
+pub spec fn would_ground_no_worse(harbor: Harbor, was: Mooring, boat: Boat) -> Bool {
+  if is_too_shallow(harbor, Mooring { ..was, boat }) {
+    was.boat is some(old_boat) and boat.draft <= old_boat.draft
   }
 }
 
-pub spec fn would_ride_no_worse(harbor: Harbor, was: Mooring, boat: Boat) -> Bool {
-  proposed = Mooring { ..was, boat }
-  (if is_too_shallow(harbor, proposed) {
-    was.boat is some(old_boat) and boat.draft <= old_boat.draft
-  })
-    and (if is_too_short(harbor, proposed) {
-      was.boat is some(old_boat) and boat.chain >= old_boat.chain
-    })
+pub spec fn would_reach_no_worse(harbor: Harbor, was: Mooring, boat: Boat) -> Bool {
+  if is_too_short(harbor, Mooring { ..was, boat }) {
+    was.boat is some(old_boat) and boat.chain >= old_boat.chain
+  }
 }
 
 pub spec fn needs_waiver(

@@ -13,8 +13,10 @@ import ./swing
 pub fn objections(plot: Plot, number: Number, current: Mooring, boat: Boat) -> Hazards {
   proved require plot.chart.moorings.row(number) == current
 
-  claim (result.grounding is none and result.short_chain is none)
-    == promises.would_ride_no_worse(plot.chart.harbor, current, boat)
+  claim (result.grounding is none)
+    == promises.would_ground_no_worse(plot.chart.harbor, current, boat)
+  claim (result.short_chain is none)
+    == promises.would_reach_no_worse(plot.chart.harbor, current, boat)
   claim every objection in result.crowding {
     promises.needs_waiver(plot.chart, number, Mooring { ..current, boat }, objection.neighbor)
       and promises.gap(Mooring { ..current, boat }, plot.chart.moorings.row(objection.neighbor))
@@ -47,11 +49,15 @@ pub fn WaiverOffer.covers(self, crowding: Crowding) -> Bool {
   @neighbors.has(crowding.neighbor) and crowding.gap >= @clearance
 }
 
-// The longest chain on which this boat would have no hazard at all, or none if no length would do.
+// The longest chain on which this boat would be accepted, crowd nobody and reach high water, or
+// none if no length would do.
 pub fn longest_chain(plot: Plot, number: Number, current: Mooring, boat: Boat) -> Chain? {
   proved require plot.chart.moorings.row(number) == current
 
   claim promises.is_longest_workable(plot.chart, number, current, boat, result)
+
+  // No chain changes what's under the keel, so that matters only if it holds the proposal.
+  if objections(plot, number, current, boat).grounding is not none { return none }
 
   // Past this length, more chain can only add crowding, so the workable lengths are one range.
   shortest: Chain = max(current.high_water(plot.chart.harbor), 0.1)
@@ -76,10 +82,12 @@ pub fn longest_chain(plot: Plot, number: Number, current: Mooring, boat: Boat) -
 
 fn works(plot: Plot, number: Number, current: Mooring, boat: Boat, chain: Chain) -> Bool {
   proved require plot.chart.moorings.row(number) == current
+  proved require promises.would_ground_no_worse(plot.chart.harbor, current, boat)
 
   claim result == promises.is_workable(plot.chart, number, current, boat, chain)
 
-  hazards.find(plot, number, Mooring { ..current, boat: Boat { ..boat, chain } }).is_empty()
+  found = hazards.find(plot, number, Mooring { ..current, boat: Boat { ..boat, chain } })
+  found.crowding.is_empty() and found.short_chain is none
 }
 
 proof fn less_chain_is_workable(
