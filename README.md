@@ -101,11 +101,10 @@ All but the last two are also checked before each change is saved.
 
 - With its longest workable chain, a held proposal would be accepted, crowd nobody and reach high
   water. That's so of no longer chain, and of none at all if none is reported.
-- A held proposal is shown with a hazard exactly when it would be held again.
-- A mooring is shown with no hazards exactly when it has none, and with just the neighbors that it
-  crowds. The gaps that are found for them are right.
-- A radius is the least that the chain can't get past, no tide makes it wider than at low water, and
-  circles with a gap between them share no spot.
+- A mooring is shown with just the hazards that it has, and a held proposal with just those that
+  would hold it again. Each hazard's figures are right.
+- The radii that are shown for low and high water are the least that the chain can't get past. No
+  tide makes a circle wider than at low water, and circles with a gap between them share no spot.
 
 **Where the proofs stop.** They take the store's tables and the caller's identity and role on trust,
 and say nothing of a call that panics or runs out of time. They don't say that a route makes the edit
@@ -118,7 +117,7 @@ this code means what's said above is only tested.
 - src/chart.tests and src/state.tests break each checked rule on purpose, and see it refused.
 - src/agreement.tests compares the server with a plain model over long runs of edits. It and the
   routes' own tests cover that each route makes the edit that was asked for, its JSON, the other
-  figures in a reply, and which accepted changes end a held proposal.
+  fields in a reply, and which accepted changes end a held proposal.
 - Also tested: signing in, each role's routes, generated requests, simultaneous edits, crashes and
   disk faults, and that a survey is recorded on a full disk. That it's recorded when memory is full
   isn't tested.

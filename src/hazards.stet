@@ -23,6 +23,7 @@ pub fn Hazards.is_empty(self) -> Bool {
 
 pub fn find(plot: Plot, number: Number, mooring: Mooring) -> Hazards {
   claim result.is_empty() == promises.is_safe(plot.chart, number, mooring)
+  claim promises.has_true_figures(plot.chart, number, mooring, result)
 
   Hazards {
     crowding: crowding(plot, number, mooring),
@@ -36,6 +37,7 @@ fn crowding(plot: Plot, number: Number, mooring: Mooring) -> List<Crowding> {
   claim every found in result {
     promises.would_crowd(plot.chart, number, mooring, found.neighbor)
       and promises.gap(mooring, plot.chart.moorings.row(found.neighbor)) == found.gap
+      and found.needed == promises.needed_gap(plot.chart, number, mooring, found.neighbor)
   }
 
   claim every neighbor: Number {

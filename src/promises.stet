@@ -3,6 +3,7 @@
 import ./chart { Chart }
 import ./feet { Chain, Feet }
 import ./harbor { Harbor }
+import ./hazards { Hazards }
 import ./mooring { Boat, Mooring, Number, Pair, Waiver }
 import ./review { WaiverOffer }
 import ./swing
@@ -72,6 +73,39 @@ pub spec fn is_safe(chart: Chart, number: Number, mooring: Mooring) -> Bool {
   not is_too_shallow(chart.harbor, mooring)
     and not is_too_short(chart.harbor, mooring)
     and every neighbor: Number { not would_crowd(chart, number, mooring, neighbor) }
+}
+
+// Each hazard that's shown has the right figures, for a mooring with these fields.
+pub spec fn has_true_figures(
+  chart: Chart,
+  number: Number,
+  mooring: Mooring,
+  shown: Hazards,
+) -> Bool {
+  (every found in shown.crowding {
+    gap(mooring, chart.moorings.row(found.neighbor)) == found.gap
+      and found.needed == needed_gap(chart, number, mooring, found.neighbor)
+  })
+    and (if shown.grounding is some(found) {
+      mooring.boat is some(boat)
+        and found.under_keel + boat.draft == mooring.depth
+        and found.needed == chart.harbor.keel_clearance
+    })
+    and (if shown.short_chain is some(found) {
+      mooring.boat is some(boat)
+        and found.chain == boat.chain
+        and found.needed == mooring.depth + chart.harbor.tide_range
+    })
+}
+
+// A waiver can only lower the harbor's clearance.
+pub spec fn needed_gap(chart: Chart, number: Number, mooring: Mooring, neighbor: Number) -> Feet {
+  if fits_old_circles(chart, number, chart.harbor, mooring)
+      and waiver_between(chart, number, neighbor) is some(waiver) {
+    min(waiver.clearance, chart.harbor.swing_clearance)
+  } else {
+    chart.harbor.swing_clearance
+  }
 }
 
 // The boat would be accepted on this chain, and has neither hazard that a chain can cause.

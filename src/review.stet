@@ -17,10 +17,9 @@ pub fn objections(plot: Plot, number: Number, current: Mooring, boat: Boat) -> H
     == promises.would_ground_no_worse(plot.chart.harbor, current, boat)
   claim (result.short_chain is none)
     == promises.would_reach_no_worse(plot.chart.harbor, current, boat)
+  claim promises.has_true_figures(plot.chart, number, Mooring { ..current, boat }, result)
   claim every objection in result.crowding {
     promises.needs_waiver(plot.chart, number, Mooring { ..current, boat }, objection.neighbor)
-      and promises.gap(Mooring { ..current, boat }, plot.chart.moorings.row(objection.neighbor))
-        == objection.gap
   }
 
   claim every neighbor: Number {
