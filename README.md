@@ -89,6 +89,8 @@ All but the last two are also checked before each change is saved.
   outgrown, or one of its boats goes.
 - A proposal is accepted exactly when each hazard that it would have is one that it makes no worse,
   so one with no hazard always is. One that's held is saved, and changes nothing else.
+- An accepted change ends the mooring's held proposal exactly when they set any of the same fields.
+  So accepting one that's left can't undo that change.
 - The harbormaster's acceptance goes through exactly when it names the held proposal, and its waiver
   covers whatever still holds that. It charts the boat that was proposed, and grants waivers only
   for the neighbors that need one.
@@ -116,8 +118,8 @@ this code means what's said above is only tested.
 - The chart's size is checked before every change is saved.
 - src/chart.tests and src/state.tests break each checked rule on purpose, and see it refused.
 - src/agreement.tests compares the server with a plain model over long runs of edits. It and the
-  routes' own tests cover that each route makes the edit that was asked for, its JSON, the other
-  fields in a reply, and which accepted changes end a held proposal.
+  routes' own tests cover that each route makes the edit that was asked for, its JSON, and the other
+  fields in a reply.
 - Also tested: signing in, each role's routes, generated requests, simultaneous edits, crashes and
   disk faults, and that a survey is recorded on a full disk. That it's recorded when memory is full
   isn't tested.

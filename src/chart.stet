@@ -119,6 +119,15 @@ pub fn Chart.propose(edit self, number: Number, proposal: Proposal) -> Bool {
     fails and identical(self, old self)
   }
 
+  claim if succeeds and result {
+    @held.row(number) == promises.still_held((old self).held.row(number), proposal.changes)
+  }
+
+  // The harm: the harbormaster accepts an older proposal, and that undoes this change.
+  claim if succeeds and result and @held.row(number) is some(older) {
+    promises.would_keep(older.changes, proposal.changes, @moorings.row(number)?.boat)
+  }
+
   if not @try_boat(number, @proposed_boat(number, proposal.changes), offer: none) {
     @held.put(number, proposal)
     return false

@@ -4,7 +4,7 @@ import ./chart { Chart }
 import ./feet { Chain, Feet }
 import ./harbor { Harbor }
 import ./hazards { Hazards }
-import ./mooring { Boat, Mooring, Number, Pair, Waiver }
+import ./mooring { Boat, BoatChanges, Mooring, Number, Pair, Proposal, Waiver }
 import ./review { WaiverOffer }
 import ./swing
 
@@ -294,6 +294,21 @@ pub spec fn is_moored(
       lasts_until_growth(before, after, a, b)
     }
   }
+}
+
+// An accepted change ends a held proposal if they set any of the same fields, and else leaves it.
+pub spec fn still_held(held: Proposal?, accepted: BoatChanges) -> Proposal? {
+  waiting = (try held).changes
+  are_apart = (waiting.name is none or accepted.name is none)
+    and (waiting.length is none or accepted.length is none)
+    and (waiting.draft is none or accepted.draft is none)
+    and (waiting.chain is none or accepted.chain is none)
+  if are_apart { held } else { none }
+}
+
+// Whether the boat would still have all that `newer` set, if `older` were applied to it.
+pub spec fn would_keep(older: BoatChanges, newer: BoatChanges, boat: Boat?) -> Bool {
+  newer.applied_to(older.applied_to(boat)) == older.applied_to(boat)
 }
 
 // Each waiver that's left is between two boats that kept their circles, unless the harbormaster
