@@ -121,6 +121,6 @@ this code means what's said above is only tested.
   routes' own tests cover that each route makes the edit that was asked for, its JSON, and the other
   fields in a reply.
 - Also tested: signing in, each role's routes, generated requests, simultaneous edits, crashes and
-  disk faults, and that a survey is recorded on a full disk. That it's recorded when memory is full
-  isn't tested.
-- test/full_harbor.stet runs the built server on a full chart.
+  disk faults, and that a survey is recorded on a full disk.
+- test/full_harbor.stet runs the built server on a full chart, and test/full_memory.stet has it
+  record surveys when its memory is full.

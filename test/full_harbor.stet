@@ -1,37 +1,12 @@
 // Fills the built server's chart to its limits, and tries each kind of request on it. It prints how
-// long each step takes. It's run with the program in PROGRAM, and its address in URL.
+// long each step takes.
 import exec
-import json
-import settings
 import tasks
 import web
+import ./built_server { call, enter, moor, start, stop }
 
 const moorings = 3_000
 const waivers = 10_000
-const password = "a long password"
-
-fn start() -> exec.Child {
-  program = settings.program("PROGRAM") else panic("PROGRAM isn't set")
-  options = exec.Start {
-    output: :pipe,
-    error: :discard,
-    settings: [
-      exec.EnvVar { name: "HARBORMASTER_NAME", value: "hal" },
-      exec.EnvVar { name: "HARBORMASTER_PASSWORD", value: password },
-    ],
-    overrides: exec.any_environment(),
-  }
-
-  :started(server) = exec.start(program, options) else panic("the server didn't start")
-  if Exec.stream(server, :output)?.next() is none { panic("the server didn't start") }
-  server
-}
-
-// Fails unless the status is a 2xx.
-fn call(api: web.Client, method: Str, path: Url, body: Str = "") -> json.Doc {
-  sent: web.Body = if body.is_empty() { :empty } else { :bytes("application/json", body) }
-  json.parse(api.request(path, web.Request { method, body: sent, max_body: 64 << 20 }).body)
-}
 
 fn count_items(api: web.Client, path: Url) -> Int {
   call(api, "GET", path).at("items").items().count()
@@ -41,20 +16,6 @@ fn step<E>(name: Str, holds: fn() -> Bool fails E) {
   began = Clock.monotonic()
   if not holds() { panic("wrong answer: {name}") }
   Console.print("{name}: {(Clock.monotonic() - began).ms()} ms")
-}
-
-// Rows of 60, with exactly the clearance between one circle and the next.
-fn moor(api: web.Client, number: Int) -> Bool {
-  anchor = json.object().put("east", number % 60 * 130).put("north", number / 60 * 130)
-  _ = call(
-    api,
-    "POST",
-    "/moorings",
-    json.object().put("number", number).object("anchor", anchor).put("depth", 30).finish(),
-  )
-  boat =
-    json.object().put("name", "n".repeat(200)).put("length", 20).put("draft", 4).put("chain", 50)
-  call(api, "PATCH", "/moorings/{number}/boat", boat.finish()).at("status").text() == "accepted"
 }
 
 fn waive(api: web.Client, index: Int) -> Bool {
@@ -78,10 +39,8 @@ fn drag_to_origin(api: web.Client, number: Int) -> Int {
 }
 
 fn main() {
-  url = settings.url("URL") else panic("URL isn't set")
-  var api = web.Client { site: web.site(url) }, server = start()
-  login = json.object().put("name", "hal").put("password", password).finish()
-  api.auth = web.bearer_from_secret(copy call(api, "POST", "/login", login).at("token").text(), url)
+  var server = start()
+  (_, api) = enter("/login", "hal")
 
   step("moor every boat", () => tasks.map_index(moorings, 16, i => moor(api, i + 1)).all(ok => ok))
   step("grant every waiver", () => tasks.map_index(waivers, 16, i => waive(api, i)).all(ok => ok))
@@ -123,5 +82,5 @@ fn main() {
   step("list the collisions", () => count_items(api, "/hazards?limit=100") > 0)
   step("list proposals among them", () => count_items(api, "/proposals?limit=100") > 0)
 
-  if exec.stop(server, :term, 10s) is not :exited(0) { panic("the server didn't stop cleanly") }
+  stop(server)
 }
