@@ -56,7 +56,7 @@ A diver may also own a mooring, and the harbormaster may do everything.
 | `POST /moorings/:number/surveys` | divers | `anchor` |
 | `GET /moorings/:number/surveys` | members | Newest first |
 | `GET /waivers` | members | |
-| `PUT`, `DELETE /waivers/:number/:neighbor` | harbormaster | `clearance`, which replaces the harbor's for that pair |
+| `PUT`, `DELETE /waivers/:number/:neighbor` | harbormaster | `clearance`, which replaces the harbor's for that pair while it's the smaller |
 
 A list returns `items` and `next`. Pass `next` as `?from=` for the following page, and `limit` for up
 to 100 items. A chart holds 3,000 moorings and 10,000 waivers, and src/feet.stet has each
@@ -68,9 +68,9 @@ src/promises.stet has the terms that the claims use.
 **Of every route,** including any that's added later. These are in `State.rules`, in src/state.stet.
 All but the last two are also checked before each change is saved.
 
-- No boat is given a larger circle that crowds a neighbor without a waiver. None is given a deeper
+- No change to a boat gives it a larger circle that crowds a neighbor without a waiver, a deeper
   draft that's too near the bottom, or a shorter chain that can't reach high water. A new boat has
-  none of those hazards.
+  none of those hazards. A survey, or a new depth, tide or clearance, may still reveal one.
 - When a circle grows or a boat goes, its waivers end. The exceptions are one that the harbormaster
   sets in that same change, and one that's needed by a held proposal which they accept in it.
 - Nobody edits a field that isn't theirs. Even the harbormaster changes only one of a mooring's boat,
@@ -87,8 +87,9 @@ All but the last two are also checked before each change is saved.
 - It sets what it was given, and leaves the rest of that mooring's fields. It leaves every other
   mooring's fields, held proposal and surveys. A waiver ends only if it's revoked, replaced or
   outgrown, or one of its boats goes.
-- A proposal is accepted exactly when each hazard that it would have is one that it makes no worse,
-  so one with no hazard always is. One that's held is saved, and changes nothing else.
+- A proposal is held exactly when it crowds a neighbor and grows at either tide, is too near the
+  bottom and gets deeper, or has too short a chain and shortens it. A new boat is held for any
+  hazard. One that's held is saved, and changes nothing else.
 - An accepted change ends the mooring's held proposal exactly when they set any of the same fields.
   So accepting one that's left can't undo that change.
 - The harbormaster's acceptance goes through exactly when it names the held proposal, and its waiver

@@ -82,6 +82,17 @@ test "a boat that has hazards may be changed in ways that make them no worse" {
   })
 }
 
+test "a crowded boat is held if it grows at high water, even if it shrinks at low" {
+  with_server(() => {
+    (hal, ann, _) = two_neighbors(apart: 130)
+    _ = hal.patch("/harbor", `{"swing_clearance":15}`)
+
+    // The radii would go from 60 and 50 feet to 58 and 50.8.
+    held = ann.patch("/moorings/1/boat", `{"length":6,"chain":60}`)
+    expect held.status() == 202 and held.json_at("hazards.crowding.0.gap") == "12.0"
+  })
+}
+
 test "of two proposals that are safe alone and clash together, just one is accepted" {
   with_server(() => {
     hal = harbormaster()

@@ -93,5 +93,5 @@ pub fn pair(a: Number, b: Number) -> Pair {
   if a < b { (a, b) } else { (b, a) }
 }
 
-// Lets two boats' circles come this close, in place of the harbor's clearance.
+// Lets two boats' circles come this close, if that's closer than the harbor's clearance.
 pub data Waiver { clearance: Clearance }

@@ -237,7 +237,7 @@ pub spec fn growth_leaves_only_offered_waivers(
 }
 
 // Whether the boat may go on that mooring. Each hazard that it would have is one that it makes no
-// worse, or else is crowding that the offer covers.
+// worse, or else is crowding that the offer covers. Growth at either tide counts as worse crowding.
 pub spec fn is_acceptable(chart: Chart, number: Number, boat: Boat, offer: WaiverOffer?) -> Bool {
   was = chart.moorings.row(number) else return false
   proposed = Mooring { ..was, boat }

@@ -89,6 +89,19 @@ test "a boat that outgrows its waiver is held again, and may be granted the same
   })
 }
 
+// `State.rules` would allow both of these, since it can't tell a waiver that was left from one that
+// was granted again.
+test "not even the harbormaster can grow a boat into its old waiver without granting it again" {
+  with_server(() => {
+    (hal, ann, _) = two_neighbors(apart: 130)
+    expect hal.put("/waivers/1/2", `{"clearance":5}`).status() == 200
+    id = ann.patch("/moorings/1/boat", `{"length":22}`).text_at("id")
+    refused = hal.post("/moorings/1/proposal/accept", json.object().put("id", id).finish())
+    expect refused.text_at("error") == "still_held"
+    expect hal.patch("/moorings/1/boat", `{"length":22}`).status() == 202
+  })
+}
+
 test "no waiver lets in an overlap, a grounding or a short chain" {
   body = each(`{"length":30}`, `{"draft":30}`, `{"chain":39}`)
   with_server(() => {

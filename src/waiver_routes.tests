@@ -80,3 +80,12 @@ test "only the harbormaster grants or revokes a waiver, for two boats that have 
     expect hal.get("/hazards").int_at("items.size") == 2
   })
 }
+
+test "a waiver never asks for more than the harbor's clearance" {
+  with_server(() => {
+    (hal, _, _) = two_neighbors(apart: 160)
+    expect hal.put("/waivers/1/2", `{"clearance":30}`).status() == 200
+    expect survey(hal, 2, east: 130).int_at("hazards.crowding.size") == 0
+    expect survey(hal, 2, east: 129).json_at("hazards.crowding.0.needed") == "10.0"
+  })
+}
