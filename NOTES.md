@@ -5,6 +5,13 @@ Each has the answer that the program uses for now.
 
 - **May a waiver let two circles overlap?** No. It lowers the clearance for one pair, to a figure
   that the harbormaster names, and that's always above zero. An overlap stays listed as a hazard.
+- **May a waiver ask for more room than the harbor does?** It's saved, but has no effect until the
+  harbor's clearance is larger. It could instead be refused, or keep that pair farther apart.
+- **Should an acceptance fail if either boat has grown since the harbormaster read the proposal?**
+  It doesn't. The owner's other edits are merged in, so the gap may be smaller than the one that was
+  read, though never than the waiver's clearance. The harbormaster could be made to read it again.
+- **Is a position that's finer than a tenth of a foot recorded?** No. It gets 400, and the diver has
+  to round it. The server could round it, which would move it by under an inch.
 - **Is a change held if it eases a hazard, but doesn't end it?** No, or an owner couldn't take in
   some chain after a diver had found a collision. Crowding holds a change only if the circle grows,
   grounding only if the draft deepens, and a short chain only if it's shortened. A new boat is held
@@ -12,11 +19,16 @@ Each has the answer that the program uses for now.
 - **Are the harbormaster's edits proposals?** No. Depths, the tide and the clearances are always
   recorded, as a diver's position is, and the hazards that they reveal are listed.
 - **Grows from what?** From the chart just before the edit, at either high or low water. So a circle
-  that shrinks and then grows back ends its waivers too.
+  that shrinks and then grows back ends its waivers too, and a crowded boat that shrinks at low water
+  is still held if it grows at high. That change could be let through, since it widens the least gap.
+- **May the harbormaster's edit of a boat end its owner's held proposal?** Yes, as the owner's own
+  edit would, and the owner isn't told. Each of them could have a held proposal instead.
 - **Is a held proposal accepted by itself once there's room?** No, since the gear in the water
   wouldn't change with it. The owner sends it again, or the harbormaster accepts it.
 - **Which depth counts?** A mooring has one, and the bottom is taken to be flat across its circle.
 - **Who may see the chart?** Anyone who signs up, and sign-up is open.
+- **What if a password is lost or stolen?** None can be changed. An owner or a diver can join again,
+  and have their mooring or role moved, but no route shuts out a stolen harbormaster's account.
 
 ## What must always hold
 1. No accepted change lets my boat swing into a neighbor's, or crowds one without a waiver. That
