@@ -3,32 +3,12 @@
 ## Open questions about the spec
 Each has the answer that the program uses for now.
 
-- **May a waiver let two circles overlap?** No. It lowers the clearance for one pair, to a figure
-  that the harbormaster names, and that's always above zero. An overlap stays listed as a hazard.
 - **May a waiver ask for more room than the harbor does?** It's saved, but has no effect until the
   harbor's clearance is larger. It could instead be refused, or keep that pair farther apart.
-- **Should an acceptance fail if either boat has grown since the harbormaster read the proposal?**
-  It doesn't. The owner's other edits are merged in, so the gap may be smaller than the one that was
-  read, though never than the waiver's clearance. The harbormaster could be made to read it again.
 - **Is a position that's finer than a tenth of a foot recorded?** No. It gets 400, and the diver has
   to round it. The server could round it, which would move it by under an inch.
-- **Is a change held if it eases a hazard, but doesn't end it?** No, or an owner couldn't take in
-  some chain after a diver had found a collision. Crowding holds a change only if the circle grows,
-  grounding only if the draft deepens, and a short chain only if it's shortened. A new boat is held
-  for any of them.
-- **Are the harbormaster's edits proposals?** No. Depths, the tide and the clearances are always
-  recorded, as a diver's position is, and the hazards that they reveal are listed.
-- **Grows from what?** From the chart just before the edit, at either high or low water. So a circle
-  that shrinks and then grows back ends its waivers too, and a crowded boat that shrinks at low water
-  is still held if it grows at high. That change could be let through, since it widens the least gap.
-- **May the harbormaster's edit of a boat end its owner's held proposal?** Yes, as the owner's own
-  edit would, and the owner isn't told. Each of them could have a held proposal instead.
-- **Is a held proposal accepted by itself once there's room?** No, since the gear in the water
-  wouldn't change with it. The owner sends it again, or the harbormaster accepts it.
-- **Which depth counts?** A mooring has one, and the bottom is taken to be flat across its circle.
-- **Who may see the chart?** Anyone who signs up, and sign-up is open.
-- **What if a password is lost or stolen?** None can be changed. An owner or a diver can join again,
-  and have their mooring or role moved, but no route shuts out a stolen harbormaster's account.
+- **What if a password is stolen?** None can be changed, so no route shuts out a stolen
+  harbormaster's account.
 
 ## What must always hold
 1. No accepted change lets my boat swing into a neighbor's, or crowds one without a waiver. That
@@ -44,17 +24,33 @@ Each has the answer that the program uses for now.
 ## Other rules
 - A new chart has a tide range of 10 feet, a swing clearance of 10 and a keel clearance of 1, until
   the harbormaster sets the real ones.
+- A mooring has one depth, and the bottom is taken to be flat across its circle.
 - A gap that's exactly the clearance is enough.
 - A mooring with no boat has no circle, so it takes no room and none is kept for it.
 - Of two edits to the same field, the one that arrives later stands. That goes for surveys too.
+- The harbormaster's depths, tide and clearances aren't proposals. They're always recorded, as a
+  diver's position is, and the hazards that they reveal are listed.
+- A change that eases a hazard isn't held for it, even if it doesn't end it. Crowding holds a change
+  only if the circle grows, grounding only if the draft deepens, and a short chain only if it's
+  shortened. A new boat is held for any of them.
+- Growth at either tide counts as growth, and is measured from the chart just before the edit. So a
+  circle that shrinks and then grows back ends its waivers, and a crowded boat that shrinks at low
+  water is held if it grows at high.
 - A mooring has at most one held proposal. It ends when another is held, when an accepted change
-  sets one of the same fields, when the boat is taken off, or when the mooring changes owner.
+  sets one of the same fields, when the boat is taken off, or when the mooring changes owner. The
+  harbormaster's edit of the boat ends it just as its owner's would, and the owner isn't told.
+- A held proposal isn't accepted by itself once there's room. The owner sends it again, or the
+  harbormaster accepts it.
+- An acceptance is judged against the chart as it is then, within the waiver that's named. So the
+  gap may be smaller than the one that the harbormaster read, but never than that waiver's clearance.
 - A boat stays on the chart when its mooring changes owner.
 - A chain is workable if the proposal would be accepted with it, it reaches high water, and it crowds
   nobody, counting the waivers that would survive. So a boat that's already too near the bottom may
   have one, unless its draft deepens. For a proposal whose chain was too short, the longest is longer
   than the one that was asked for.
 - A smaller tide range widens the circles at high water, so it ends waivers all over the harbor.
+- A waiver's clearance is above zero, so none lets two circles overlap. An overlap stays listed as a
+  hazard.
 - A waiver ends when either boat is taken off. It stands when an anchor is corrected, but covers
   only the clearance that it names. One that has ended is gone from the list, and nobody is told.
 - A waiver is refused if the circles are already closer than it allows.
@@ -62,4 +58,6 @@ Each has the answer that the program uses for now.
 - When the store is full and other edits get 507, a survey is still recorded, for as long as the
   store's small reserve lasts.
 - Removing a mooring removes its surveys.
+- Sign-up is open, and every member may see the chart.
+- A member who forgets a password joins again, and the harbormaster moves their mooring or role.
 - Accounts can't be deleted, and a harbormaster can't be demoted.
