@@ -51,7 +51,12 @@ pub fn new_diver(hal: TestClient, name: Str) -> Person {
 }
 
 pub fn survey(diver: TestClient, number: Int, east: Int) -> Reply {
-  anchor = json.object().put("east", east).put("north", 0)
+  survey_as_written(diver, number, "{east}", "0")
+}
+
+// Each coordinate is JSON, and is sent just as it's written.
+pub fn survey_as_written(diver: TestClient, number: Int, east: Str, north: Str) -> Reply {
+  anchor = json.object().raw("east", east).raw("north", north)
   diver.post("/moorings/{number}/surveys", json.object().object("anchor", anchor).finish())
 }
 

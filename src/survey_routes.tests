@@ -1,6 +1,8 @@
 import tasks
 import server/scenarios { main_host, power_loss, start }
-import ./scenes { harbormaster, moor, new_diver, survey, with_server }
+import ./scenes {
+  harbormaster, moor, new_diver, survey, survey_as_written, two_neighbors, with_server,
+}
 
 with scenarios
 
@@ -21,6 +23,63 @@ test "a position that reveals a collision is recorded, and both boats are listed
       and history.text_at("items.0.diver") == dee.id
     expect history.json_at("items.1.anchor.east") == "5.0"
     expect ann.get("/moorings/2/surveys").int_at("items.size") == 0
+  })
+}
+
+test "a position that was converted from metres is recorded, and reveals its collision" {
+  with_server(() => {
+    (hal, _, _) = two_neighbors(apart: 162)
+    recorded = survey_as_written(new_diver(hal, "dee").client, 2, "100.06561679790026", "0")
+    expect recorded.status() == 201
+    expect recorded.json_at("anchor") == `{"east":100.1,"north":0.0}`
+    expect recorded.json_at("hazards.crowding") == `[{"neighbor":1,"gap":-19.9,"needed":10.0}]`
+    expect hal.get("/moorings/2/surveys").json_at("items.0.anchor") == `{"east":100.1,"north":0.0}`
+  })
+}
+
+test "a position is rounded to the nearest tenth, and a half goes away from zero" {
+  with_server(() => {
+    (hal, _, _) = two_neighbors(apart: 162)
+    for (east, north, charted) in [
+      ("162.25", "-0.25", `{"east":162.3,"north":-0.3}`),
+      ("162.35", "1e-7", `{"east":162.4,"north":0.0}`),
+      ("1.62049e2", "-0.04", `{"east":162.0,"north":0.0}`),
+      ("100000.04", "0", `{"east":100000.0,"north":0.0}`),
+      ("4.9406564584124654e-324", "-1.0000004E+05", `{"east":0.0,"north":-100000.0}`),
+      ("0e400", "5e-2", `{"east":0.0,"north":0.1}`),
+
+      // A float can't tell these from 162.35 and -100000.05.
+      ("162.34999999999999", "-100000.049999999999", `{"east":162.3,"north":-100000.0}`),
+
+      // Any measurement may be sent in quotes.
+      (`"162.5"`, `"-0.25"`, `{"east":162.5,"north":-0.3}`),
+    ] {
+      expect survey_as_written(hal, 2, east, north).status() == 201
+      expect hal.get("/moorings/2").json_at("anchor") == charted
+      expect hal.get("/moorings/2/surveys").json_at("items.0.anchor") == charted
+    }
+  })
+}
+
+test "a position is refused if it's out of range once it's rounded, or isn't a number" {
+  with_server(() => {
+    (hal, _, _) = two_neighbors(apart: 162)
+    for bad in ["100000.05", "-100000.05", "1e17", "1.7976931348623157e308", `"NaN"`, "true"] {
+      (east, north) = (survey_as_written(hal, 2, bad, "0"), survey_as_written(hal, 2, "0", bad))
+      expect east.status() == 400 and east.text_at("field") == "anchor.east"
+      expect north.status() == 400 and north.text_at("field") == "anchor.north"
+    }
+
+    expect hal.get("/moorings/2/surveys").int_at("items.size") == 0
+  })
+}
+
+test "no other measurement is rounded" {
+  with_server(() => {
+    (hal, ann, _) = two_neighbors(apart: 162)
+    expect ann.patch("/moorings/1/boat", `{"chain":50.25}`).status() == 400
+    new_mooring = `{"number":3,"anchor":{"east":500.25,"north":0},"depth":30}`
+    expect hal.post("/moorings", new_mooring).status() == 400
   })
 }
 
