@@ -1,7 +1,11 @@
+import json
+import random { Rng }
+import sim
 import tasks
 import server/scenarios { main_host, power_loss, start }
+import ./feet { Feet }
 import ./scenes {
-  harbormaster, moor, new_diver, survey, survey_as_written, two_neighbors, with_server,
+  add_mooring, harbormaster, moor, new_diver, survey, survey_as_written, two_neighbors, with_server,
 }
 
 with scenarios
@@ -130,5 +134,58 @@ test "a position is recorded when the disk is too full for an owner's edit" {
     power_loss()
     start([])
     expect ann.get("/moorings/1").json_at("anchor.east") == "7.0"
+  })
+}
+
+// Writes `digits` times 10 to the power `scale`, with its point moved to suit the exponent.
+fn spell(digits: Int, scale: Int, exponent: Int) -> Text {
+  places = exponent - scale
+  if places <= 0 {
+    return if digits == 0 { "0" } else { "{digits}" + "0".repeat(-places) }
+  }
+
+  padded = digits.zero_pad(places + 1)
+  "{padded[..padded.size - places]}.{padded[padded.size - places..]}"
+}
+
+// Starts from the answer, so it does no rounding of its own. Returns a tenth, which may be just out
+// of range, and a number within half a tenth of it, written in any of the ways that a program
+// might.
+fn draw_coordinate(edit rng: Rng) -> (Feet, Text) {
+  tenths = [0, 1, rng.below(100), rng.below(1_000_000), 1_000_000, 1_000_001][rng.below(6)]
+  extra_places = 1 + rng.below(18 - "{tenths}".size)
+  tenth = 10.pow(extra_places)
+  offset = [-tenth / 2, tenth / 2 - 1, 0, rng.below(tenth) - tenth / 2][rng.below(4)]
+  digits = tenths * tenth + if tenths == 0 { max(offset, 0) } else { offset }
+
+  exponent = [0, 0, rng.below(13) - 6, rng.below(661) - 330][rng.below(4)]
+  marker = [["e", "E"], ["e+", "E0"]][if exponent < 0 { 0 } else { rng.below(2) }][rng.below(2)]
+  suffix = if exponent == 0 and rng.below(4) > 0 { "" } else { "{marker}{exponent}" }
+  written = spell(digits, scale: -1 - extra_places, exponent) + suffix
+  if rng.below(2) == 0 {
+    (Feet.units(tenths), written)
+  } else {
+    (Feet.units(-tenths), "-{written}")
+  }
+}
+
+test "however a position is written, it's recorded at the nearest tenth" (seed: sim.Seed) {
+  with_server(() => {
+    hal = harbormaster()
+    _ = add_mooring(hal, 1, east: 0)
+    var rng = random.new(seed)
+    for _ in 0..50 {
+      (east, east_written) = draw_coordinate(edit rng)
+      (north, north_written) = draw_coordinate(edit rng)
+      reply = survey_as_written(hal, 1, east_written, north_written)
+      if max(east.abs(), north.abs()) > 100_000 {
+        expect reply.status() == 400
+        continue
+      }
+
+      anchor = json.object().put("east", east).put("north", north).finish()
+      expect reply.status() == 201 and reply.json_at("anchor") == anchor
+      expect hal.get("/moorings/1/surveys?limit=1").json_at("items.0.anchor") == anchor
+    }
   })
 }
