@@ -5,8 +5,6 @@ Each has the answer that the program uses for now.
 
 - **May a waiver ask for more room than the harbor does?** It's saved, but has no effect until the
   harbor's clearance is larger. It could instead be refused, or keep that pair farther apart.
-- **Is a position that's finer than a tenth of a foot recorded?** No. It gets 400, and the diver has
-  to round it. The server could round it, which would move it by under an inch.
 - **What if a password is stolen?** None can be changed, so no route shuts out a stolen
   harbormaster's account.
 
@@ -17,7 +15,8 @@ Each has the answer that the program uses for now.
    high tide.
 3. When I'm told the longest workable chain, it works, and no longer one does. If I'm told of none,
    there is none.
-4. A position that I measured as a diver is always recorded, even when it reveals a collision.
+4. A position that I measured as a diver is always recorded, to the nearest tenth of a foot, however
+   finely I give it, and even when it reveals a collision.
 5. A waiver lapses when either boat's circle grows, whoever's edit made it grow.
 6. Nobody else's edit undoes mine, and nobody edits a field that isn't theirs.
 
@@ -27,6 +26,8 @@ Each has the answer that the program uses for now.
 - A mooring has one depth, and the bottom is taken to be flat across its circle.
 - A gap that's exactly the clearance is enough.
 - A mooring with no boat has no circle, so it takes no room and none is kept for it.
+- A survey is rounded from its digits as they're written, so 162.34999999999999 is 162.3. The range
+  applies to the rounded figure, and only that figure is kept.
 - Of two edits to the same field, the one that arrives later stands. That goes for surveys too.
 - The harbormaster's depths, tide and clearances aren't proposals. They're always recorded, as a
   diver's position is, and the hazards that they reveal are listed.

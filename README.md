@@ -7,6 +7,8 @@ neighbor, touch bottom or leave the chain too short. NOTES.md has the finer rule
 
 A circle's radius is `√(chain² − depth²) + boat length`, rounded up. Every measurement is in feet, to
 a tenth. Depths are at low water, and positions are east and north of a point that the harbor picks.
+A survey may be finer, and is rounded to the nearest tenth, with a half going away from zero. Any
+other measurement that's finer gets 400.
 
 ## Running it
     stet build
@@ -53,7 +55,7 @@ A diver may also own a mooring, and the harbormaster may do everything.
 | `GET /proposals`, `/moorings/:number/proposal` | members | Held proposals, judged against the chart as it is now |
 | `DELETE /moorings/:number/proposal` | its owner | |
 | `POST /moorings/:number/proposal/accept` | harbormaster | The proposal's `id`, and if it needs one, `"waiver":{"neighbors":[2],"clearance":5}` |
-| `POST /moorings/:number/surveys` | divers | `anchor` |
+| `POST /moorings/:number/surveys` | divers | `anchor`, which is rounded to a tenth |
 | `GET /moorings/:number/surveys` | members | Newest first |
 | `GET /waivers` | members | |
 | `PUT`, `DELETE /waivers/:number/:neighbor` | harbormaster | `clearance`, which replaces the harbor's for that pair while it's the smaller |
@@ -121,6 +123,8 @@ this code means what's said above is only tested.
 - src/agreement.tests compares the server with a plain model over long runs of edits. It and the
   routes' own tests cover that each route makes the edit that was asked for, its JSON, and the other
   fields in a reply.
+- Reading and rounding a survey's position are only tested, on numbers that are drawn from all over
+  the range, at and near each half, and written with and without an exponent.
 - Also tested: signing in, each role's routes, generated requests, simultaneous edits, crashes and
   disk faults, and that a survey is recorded on a full disk.
 - test/full_harbor.stet runs the built server on a full chart, and test/full_memory.stet has it

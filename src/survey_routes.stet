@@ -4,6 +4,7 @@ import server/http { Created, Reply, Request, Response, SignedIn }
 import server/verbs { Verbs }
 import ./access { Diver }
 import ./feet { Position }
+import ./measured { MeasuredPosition }
 import ./mooring { Number, Survey }
 import ./plot { Plot }
 import ./state { database }
@@ -27,13 +28,13 @@ fn list(_: SignedIn<Text>, request: Request, number: Number, paging: Paging) -> 
   })
 }
 
-data Measurement is Json { anchor: Position }
+data Measurement is Json { anchor: MeasuredPosition }
 
 fn record(diver: Diver, request: Request, number: Number, measured: Measurement) -> Response {
   database.write(request, diver.caller, (state, tx) => {
     access.check_role(tx, :diver)
     tx.allow_when_full()  // A measurement is recorded even when other writes are turned away.
-    survey = Survey { anchor: measured.anchor, diver: tx.user_id, recorded_at: tx.now }
+    survey = Survey { anchor: measured.anchor.rounded(), diver: tx.user_id, recorded_at: tx.now }
     state.chart.record_survey(number, tx.new_id(), survey)
     Created(views.mooring(Plot(state.chart), number)).respond()
   })
