@@ -81,6 +81,28 @@ test "only the harbormaster grants or revokes a waiver, for two boats that have 
   })
 }
 
+test "a waiver for no less than the harbor's clearance is refused, and leaves the pair's waiver" {
+  with_server(() => {
+    (hal, _, _) = two_neighbors(apart: 162)
+    expect hal.put("/waivers/1/2", `{"clearance":9.9}`).status() == 200
+
+    // The gap is 42, so the last of these is also too close.
+    for body in [`{"clearance":10}`, `{"clearance":25}`, `{"clearance":50}`] {
+      refused = hal.put("/waivers/1/2", body)
+      expect refused.status() == 409 and refused.text_at("error") == "waives_nothing"
+    }
+
+    expect hal.put("/waivers/1/1", `{"clearance":25}`).text_at("error") == "not_two_boats"
+    expect hal.put("/waivers/1/3", `{"clearance":25}`).status() == 404
+    saved = `[{"moorings":[1,2],"clearance":9.9}]`
+    expect hal.get("/waivers").json_at("items") == saved
+
+    expect hal.patch("/harbor", `{"swing_clearance":5}`).status() == 200
+    expect hal.put("/waivers/1/2", `{"clearance":9.9}`).text_at("error") == "waives_nothing"
+    expect hal.get("/waivers").json_at("items") == saved
+  })
+}
+
 test "a waiver never asks for more than the harbor's clearance" {
   with_server(() => {
     (hal, _, _) = two_neighbors(apart: 160)
