@@ -145,7 +145,8 @@ fn Run.propose(edit self, number: Int) {
 fn Run.accept(edit self, number: Int) {
   held = @hal.get("/moorings/{number}/proposal")
   var body = json.object().put("id", if held.status() == 200 { held.text_at("id") } else { "none" })
-  offer = @pick<(List<Int>, Feet)?>([none, ([1, 2, 3], 1), ([1, 2, 3], 5), ([2], 1)])
+  offer =
+    @pick<(List<Int>, Feet)?>([none, ([1, 2, 3], 1), ([1, 2, 3], 5), ([1, 2, 3], 10), ([2], 1)])
   if offer is some((neighbors, clearance)) {
     body =
       body.object("waiver", json.object().put("neighbors", neighbors).put("clearance", clearance))
@@ -174,7 +175,7 @@ fn Run.step(edit self) {
     0..=7 => @propose(number)
     8..=10 => @accept(number)
     11..=13 => {
-      clearance = @pick<Feet>([1, 5, 12])
+      clearance = @pick<Feet>([1, 5, 10, 12])
       expect @hal.put(waiver_path, json.object().put("clearance", clearance).finish()).status()
         == @model.grant(number, other, clearance)
     }

@@ -137,6 +137,14 @@ test "a waiver outlasts a larger tide, but not a smaller one" {
     == lapsing_rule
 }
 
+test "a waiver is granted only for less than the harbor's clearance, but outlasts a smaller one" {
+  chart = each(neighbors(gap: 50), waived_neighbors(gap: 50))
+  expect broken_rule(chart, edited => edited.waivers.put((1, 2), Waiver { clearance: 9.9 })) is none
+  expect broken_rule(chart, edited => edited.waivers.put((1, 2), Waiver { clearance: 10 }))
+    == "a waiver is granted only for less room than the harbor asks"
+  expect broken_rule(chart, edited => edited.harbor.swing_clearance = 1) is none
+}
+
 fn with_longer_boat_held(take chart: Chart) -> Chart {
   changes = BoatChanges { length: 22 }
   chart.held.put(1, Proposal { id: "p", changes, proposed_at: Moment.epoch() })

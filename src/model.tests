@@ -187,6 +187,7 @@ pub fn Model.remove(edit self, number: Int) -> Int {
 
 pub fn Model.grant(edit self, a: Int, b: Int, clearance: Feet) -> Int {
   if not @berths.has(b) { return 404 }
+  if clearance >= @figures.swing_clearance { return 409 }
   if not (a != b and @gap(a, b) is some(gap) and gap >= clearance) { return 409 }
   @waivers[(min(a, b), max(a, b))] = clearance
   200

@@ -43,6 +43,15 @@ pub State is saved_state.Stored {
     )
     proved require kept_lapsing
 
+    waives_something = waivers.all_changes(before.chart.waivers, (_, _, now) => {
+      granted = now else return true
+      granted.clearance < harbor.swing_clearance
+    })
+
+    kept_waiving =
+      tx.keeps_rule("a waiver is granted only for less room than the harbor asks", waives_something)
+    proved require kept_waiving
+
     within_rights = (harbor == before.chart.harbor or access.is_harbormaster(tx))
       and moorings.all_changes(
         before.chart.moorings,
