@@ -3,8 +3,6 @@
 ## Open questions about the spec
 Each has the answer that the program uses for now.
 
-- **May a waiver ask for more room than the harbor does?** It's saved, but has no effect until the
-  harbor's clearance is larger. It could instead be refused, or keep that pair farther apart.
 - **What if a password is stolen?** None can be changed, so no route shuts out a stolen
   harbormaster's account.
 
@@ -19,6 +17,7 @@ Each has the answer that the program uses for now.
    finely I give it, and even when it reveals a collision.
 5. A waiver lapses when either boat's circle grows, whoever's edit made it grow.
 6. Nobody else's edit undoes mine, and nobody edits a field that isn't theirs.
+7. When a waiver is granted, it's for less room than the harbor then asks.
 
 ## Other rules
 - A new chart has a tide range of 10 feet, a swing clearance of 10 and a keel clearance of 1, until
@@ -54,7 +53,12 @@ Each has the answer that the program uses for now.
   hazard.
 - A waiver ends when either boat is taken off. It stands when an anchor is corrected, but covers
   only the clearance that it names. One that has ended is gone from the list, and nobody is told.
-- A waiver is refused if the circles are already closer than it allows.
+- A waiver is refused for the first of these that applies: a mooring isn't there (404), it isn't
+  between two boats (`not_two_boats`), it's for no less than the harbor's clearance
+  (`waives_nothing`), or the circles are already closer than it allows (`too_close`). Any waiver that
+  the pair has is left.
+- A saved waiver stays when the harbor's clearance is at or below it, and has no effect until that's
+  larger again.
 - Accepting a proposal grants waivers only for the named neighbors that it does crowd.
 - When the store is full and other edits get 507, a survey is still recorded, for as long as the
   store's small reserve lasts.

@@ -58,7 +58,7 @@ A diver may also own a mooring, and the harbormaster may do everything.
 | `POST /moorings/:number/surveys` | divers | `anchor`, which is rounded to a tenth |
 | `GET /moorings/:number/surveys` | members | Newest first |
 | `GET /waivers` | members | |
-| `PUT`, `DELETE /waivers/:number/:neighbor` | harbormaster | `clearance`, which replaces the harbor's for that pair while it's the smaller |
+| `PUT`, `DELETE /waivers/:number/:neighbor` | harbormaster | `clearance`, which has to be less than the harbor's, and replaces it for that pair while it's the smaller |
 
 A list returns `items` and `next`. Pass `next` as `?from=` for the following page, and `limit` for up
 to 100 items. A chart holds 3,000 moorings and 10,000 waivers, and src/feet.stet has each
@@ -75,6 +75,7 @@ All but the last two are also checked before each change is saved.
   none of those hazards. A survey, or a new depth, tide or clearance, may still reveal one.
 - When a circle grows or a boat goes, its waivers end. The exceptions are one that the harbormaster
   sets in that same change, and one that's needed by a held proposal which they accept in it.
+- A waiver that's added, or given a new clearance, is for less room than the harbor then asks.
 - Nobody edits a field that isn't theirs. Even the harbormaster changes only one of a mooring's boat,
   its anchor, or its depth and owner at a time, and can't remove a mooring from under a boat.
 - An anchor is moved only by a survey. A survey is charted under its diver's name, and is never
@@ -100,7 +101,8 @@ All but the last two are also checked before each change is saved.
 - An accepted proposal adds no crowding, grounding or short chain, and makes none worse. So two
   proposals are never both accepted if they clash, and no waiver lets one bring two circles to touch.
 - Nothing on the chart can refuse a survey of a mooring that's there, or a depth for it.
-- A waiver is granted exactly when it's between two boats that have that much room.
+- A waiver is granted exactly when it's between two boats that have that much room, and is for less
+  than the harbor's clearance.
 
 **Of what's reported,** up to the records in src/views.stet:
 
@@ -113,7 +115,7 @@ All but the last two are also checked before each change is saved.
 
 **Where the proofs stop.** They take the store's tables and the caller's identity and role on trust,
 and say nothing of a call that panics or runs out of time. They don't say that a route makes the edit
-that was asked for, or sends its result. Of the rules for every route, the first, third and fourth
+that was asked for, or sends its result. Of the rules for every route, the first, fourth and fifth
 are proved as src/state.stet, src/safeguards.stet and src/access.stet spell them out in code. That
 this code means what's said above is only tested.
 

@@ -263,7 +263,10 @@ pub fn Chart.record_survey(edit self, number: Number, id: Text, survey: Survey) 
 pub fn Chart.grant_waiver(edit self, a: Number, b: Number, waiver: Waiver) {
   claim identical(self, Chart { ..old self, waivers: @waivers })
   claim succeeds
-    == (a != b and promises.gap_between(old self, a, b) is some(room) and room >= waiver.clearance)
+    == (a != b
+      and promises.gap_between(old self, a, b) is some(room)
+      and room >= waiver.clearance
+      and waiver.clearance < (old self).harbor.swing_clearance)
   claim if succeeds {
     promises.sets_only_waiver(old self, self, a, b, waiver)
   } else {
@@ -272,6 +275,10 @@ pub fn Chart.grant_waiver(edit self, a: Number, b: Number, waiver: Waiver) {
 
   (first, second) = (@mooring(a).circle(), @mooring(b).circle())
   if a != b and first is some(one) and second is some(other) {
+    if waiver.clearance >= @harbor.swing_clearance {
+      fail error.conflict("that's no less than the harbor's clearance", code: "waives_nothing")
+    }
+
     if swing.gap(one, other) < waiver.clearance {
       fail error.conflict("the circles are closer than that", code: "too_close")
     }

@@ -103,10 +103,12 @@ test "a waiver for no less than the harbor's clearance is refused, and leaves th
   })
 }
 
-test "a waiver never asks for more than the harbor's clearance" {
+test "a waiver never asks for more than the harbor's clearance, even once that's lowered" {
   with_server(() => {
     (hal, _, _) = two_neighbors(apart: 160)
+    expect hal.patch("/harbor", `{"swing_clearance":40}`).status() == 200
     expect hal.put("/waivers/1/2", `{"clearance":30}`).status() == 200
+    expect hal.patch("/harbor", `{"swing_clearance":10}`).status() == 200
     expect survey(hal, 2, east: 130).int_at("hazards.crowding.size") == 0
     expect survey(hal, 2, east: 129).json_at("hazards.crowding.0.needed") == "10.0"
   })
