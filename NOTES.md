@@ -3,8 +3,7 @@
 ## Open questions about the spec
 Each has the answer that the program uses for now.
 
-- **What if a password is stolen?** None can be changed, so no route shuts out a stolen
-  harbormaster's account.
+- **What if a thief changes the harbormaster's password first?** There's no way back in.
 
 ## What must always hold
 1. No accepted change lets my boat swing into a neighbor's, or crowds one without a waiver. That
@@ -18,6 +17,8 @@ Each has the answer that the program uses for now.
 5. A waiver lapses when either boat's circle grows, whoever's edit made it grow.
 6. Nobody else's edit undoes mine, and nobody edits a field that isn't theirs.
 7. When a waiver is granted, it's for less room than the harbor then asks.
+8. Once my password is changed, neither the old one nor any earlier token gets in, even after a
+   restart.
 
 ## Other rules
 - A new chart has a tide range of 10 feet, a swing clearance of 10 and a keel clearance of 1, until
@@ -64,5 +65,9 @@ Each has the answer that the program uses for now.
   store's small reserve lasts.
 - Removing a mooring removes its surveys.
 - Sign-up is open, and every member may see the chart.
+- A password has at least 8 characters and at most 4,096 bytes. It can't be a common one, or the
+  member's name.
+- Wrong guesses at `old_password` are slowed after five. After ten, that member's changes of password
+  get 429, but for one try every 30 s.
 - A member who forgets a password joins again, and the harbormaster moves their mooring or role.
 - Accounts can't be deleted, and a harbormaster can't be demoted.

@@ -33,6 +33,14 @@ and `DATA` change those. In another shell:
     call POST /moorings/2/surveys '{"anchor":{"east":100,"north":0}}'
     call GET /hazards
 
+## Taking back an account
+Any member can change their own password:
+
+    call POST /password '{"old_password":"a long password","new_password":"a better password"}'
+
+Use the `token` in the reply from then on, since every earlier one has ended. The member keeps their
+id, role and moorings. A wrong old password gets 403, and a new one that joining would refuse gets 400.
+
 ## Routes
 A diver may also own a mooring, and the harbormaster may do everything.
 
@@ -40,6 +48,7 @@ A diver may also own a mooring, and the harbormaster may do everything.
 |-|-|-|
 | `POST /join`, `POST /login` | anyone | `name`, `password`. Returns the member's `id` and a `token` |
 | `POST /logout` | members | |
+| `POST /password` | members | `old_password`, `new_password`. Returns a new `token`, and ends the member's earlier ones |
 | `GET /healthz` | anyone | |
 | `GET /members` | harbormaster | |
 | `PUT`, `DELETE /divers/:id` | harbormaster | Makes a member a diver, or ends that |

@@ -1,5 +1,8 @@
-// Signing up, logging in, and naming the divers.
+// Signing up, logging in, replacing a password, and naming the divers.
+import error
 import json { Json }
+import unicode
+import server/account
 import server/http { Anyone, NoLimit, Request, Response, SignedIn }
 import server/members
 import server/verbs { Verbs }
@@ -17,6 +20,7 @@ pub fn add_routes(edit router: http.Router<Text>) {
   router.with(members.slow, group => {
     group.write("POST /join", join)
     group.write("POST /login", log_in)
+    group.write("POST /password", change_password)
   })
 }
 
@@ -31,6 +35,28 @@ fn log_in(_: Anyone<NoLimit>, request: Request) -> Response {
 
 fn log_out(caller: SignedIn<Text>, request: Request) -> Response {
   members.log_out(request, caller, database)
+}
+
+fn change_password(caller: SignedIn<Text>, request: Request) -> Response {
+  old_password = account.password_in(request, "old_password")
+  new_password = account.password_in(request, "new_password")
+
+  // A Password can't be compared. It reads as text too, unless it has a NUL, which no name does.
+  as_text = account.text_in(request, "new_password") catch _ { "" }
+  members.new_password(request, caller, old_password, new_password, database, (_, member) => {
+    check_is_not_name(as_text, member)
+    member.to_response()
+  })
+}
+
+// Of joining's rules for a password, this is the one that server/members applies nowhere else.
+fn check_is_not_name(password: Str, member: members.Member) {
+  if unicode.name_key(password) == unicode.name_key(member.name) {
+    fail error.bad_request(
+      "the password can't be the name that you sign in with",
+      code: "bad_password",
+    )
+  }
 }
 
 data MemberView is Json { id: Text, name: Text, role: Role }

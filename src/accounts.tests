@@ -1,6 +1,8 @@
 import json
 import tasks
-import server/scenarios { Reply, TestClient, anonymous, as_user, main_host, power_loss, start }
+import server/scenarios {
+  Reply, TestClient, anonymous, as_user, main_host, power_loss, start, wait,
+}
 import ./scenes { add_mooring, boat, harbormaster, moor, set_owner, sign_up, with_server }
 
 with scenarios
@@ -52,7 +54,7 @@ test "a wrong old password, or a new one that joining would refuse, changes noth
     name = "Annabel.Lee"
     ann = holder_of(enter("/join", name, "ann password"))
     expect change(ann, "not her password", "a new password").status() == 403
-    for refused in ["x", "", "iloveyou", "n".repeat(4_097), name, "annabel.LEE"] {
+    for refused in ["x", "", "iloveyou", "n".repeat(4_097), name, " annabel.LEE"] {
       expect enter("/join", name, refused).status() == 400
       expect change(ann, "ann password", refused).status() == 400
     }
@@ -64,14 +66,17 @@ test "a wrong old password, or a new one that joining would refuse, changes noth
   })
 }
 
-test "guesses at the old password are slowed" {
+test "guesses at the old password are slowed after five, and get 429 after ten" {
   with_server(() => {
-    (thief, began) = (sign_up("ann").client.with_timeout(2m), Clock.monotonic())
-    for guess in 0..15 {
-      expect change(thief, "guess number {guess}", "a new password").status() == 403
+    (ann, began) = (sign_up("ann").client, Clock.monotonic())
+    for guess in 1..=10 {
+      expect change(ann, "guess number {guess}", "a new password").status() == 403
+      expect (Clock.monotonic() - began >= 1s) == (guess > 5)
     }
 
-    expect Clock.monotonic() - began >= 2m
+    expect change(ann, "ann password", "a new password").status() == 429
+    wait(30s)
+    expect change(ann, "ann password", "a new password").status() == 200
   })
 }
 

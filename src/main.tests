@@ -3,7 +3,7 @@ import json
 import tasks
 import server/access_test { Customer }
 import server/request_search
-import server/scenarios { Reply, TestClient }
+import server/scenarios { Reply, TestClient, as_user }
 import ./scenes {
   add_mooring, harbormaster, moor, new_diver, sign_up, survey, two_neighbors, with_server,
 }
@@ -46,14 +46,18 @@ test "whatever fails, just one of two clashing proposals gets on the chart" {
 }
 
 // Two neighbors who are close enough for a few requests to crowd them. The set-up passes through a
-// held proposal, its acceptance and a waiver, so that the tests below can reach those.
+// new password, a held proposal, its acceptance and a waiver, so that the tests below can reach
+// those.
 fn set_up_neighbors(name: Str) -> Customer {
   hal = harbormaster()
   first = hal.get("/moorings").int_at("items.size") + 1
   second = first + 1
   owner = moor(hal, name, first, east: first * 1_000)
   neighbor = moor(hal, "{name}-neighbor", second, east: first * 1_000 + 130)
-  diver = new_diver(hal, "{name}-diver").client
+  password = "{name}-diver password"  // It's changed to itself, so that the call can be replayed.
+  change = json.object().put("old_password", password).put("new_password", password)
+  changed = new_diver(hal, "{name}-diver").client.post("/password", change.finish())
+  diver = as_user("{name}-diver").with_login(changed)
   _ = add_mooring(hal, first + 2, east: first * 1_000 + 260)
   _ = survey(diver, first, east: first * 1_000)
 
@@ -69,9 +73,12 @@ fn set_up_neighbors(name: Str) -> Customer {
     refused: [
       (
         owner,
-        "POST PUT PATCH DELETE /* except /join /login /logout /moorings/:number/boat /moorings/:number/proposal",
+        "POST PUT PATCH DELETE /* except /join /login /logout /password /moorings/:number/boat /moorings/:number/proposal",
       ),
-      (diver, "POST PUT PATCH DELETE /* except /join /login /logout /moorings/:number/surveys"),
+      (
+        diver,
+        "POST PUT PATCH DELETE /* except /join /login /logout /password /moorings/:number/surveys",
+      ),
       (diver, "GET /members"),
     ],
   }
