@@ -1,9 +1,12 @@
 import json
 import tasks
 import server/scenarios {
-  Reply, TestClient, anonymous, as_user, main_host, power_loss, start, wait,
+  Reply, TestClient, anonymous, as_user, main_host, power_loss, send_sigterm, start, start_command,
+  wait,
 }
-import ./scenes { add_mooring, boat, harbormaster, moor, set_owner, sign_up, with_server }
+import ./scenes {
+  add_mooring, boat, harbormaster, moor, new_diver, set_owner, sign_up, two_neighbors, with_server,
+}
 
 with scenarios
 
@@ -131,5 +134,97 @@ test "a password can be changed when the disk is too full for an owner's edit" {
     expect ann.patch("/moorings/1/boat", `{"chain":45}`).status() == 507
     expect change(ann, "ann password", "a new password").status() == 200
     expect not gets_in(ann)
+  })
+}
+
+// The settings stay for later starts, until `start_as_usual`.
+fn start_with_reset(password: Str) {
+  start(["HARBORMASTER_RESET=yes", "HARBORMASTER_PASSWORD={password}"])
+}
+
+fn start_as_usual() {
+  start(["HARBORMASTER_RESET=", "HARBORMASTER_PASSWORD=hal password"])
+}
+
+test "a reset takes the harbormaster's account back from a thief, and changes nothing else" {
+  with_server(() => {
+    first = try_login("hal", "hal password")
+    (hal, ann, _) = two_neighbors(apart: 162)
+    chart = ann.get("/moorings").body
+    thief = holder_of(change(hal, "hal password", "the thief's password"))
+
+    start_with_reset("a new password")
+    for _ in 0..2 {
+      expect not gets_in(thief) and not gets_in(hal)
+      expect try_login("hal", "hal password").status() == 401
+      expect try_login("hal", "the thief's password").status() == 401
+      back = try_login("hal", "a new password")
+      expect back.text_at("id") == first.text_at("id")
+      expect holder_of(back).get("/members").text_at("items.0.role") == "harbormaster"
+      expect ann.get("/moorings").body == chart
+
+      power_loss()
+      start_as_usual()
+    }
+  })
+}
+
+test "a reset that can't be done says why, exits with a failure, and changes no account" {
+  (setting, reason) = each(
+    ("HARBORMASTER_NAME=ann", "HARBORMASTER_NAME: isn't a harbormaster's"),
+    ("HARBORMASTER_NAME=dee", "HARBORMASTER_NAME: isn't a harbormaster's"),
+    ("HARBORMASTER_NAME=hall", "HARBORMASTER_NAME: isn't a harbormaster's"),
+    ("HARBORMASTER_NAME=", "HARBORMASTER_NAME: is needed"),
+    ("HARBORMASTER_PASSWORD=", "HARBORMASTER_PASSWORD: is needed"),
+    ("HARBORMASTER_PASSWORD=x", "too short"),
+    ("HARBORMASTER_PASSWORD=iloveyou", "too common"),
+    ("HARBORMASTER_NAME=harriet.lee HARBORMASTER_PASSWORD=Harriet.Lee", "can't be the name"),
+    ("HARBORMASTER_RESET=maybe", "HARBORMASTER_RESET"),
+  )
+
+  with_server(() => {
+    start(["HARBORMASTER_NAME=harriet.lee", "HARBORMASTER_PASSWORD=harriet.lee password"])
+    (hal, ann) = (harbormaster(), sign_up("ann").client)
+    _ = new_diver(hal, "dee")
+    members = hal.get("/members").body
+    start(["HARBORMASTER_NAME=hal", "HARBORMASTER_PASSWORD=a new password"])
+
+    send_sigterm()
+    refused = start_command("HARBORMASTER_RESET=yes {setting}")
+    expect refused.wait_for_exit(1m) is some(code) and code != 0
+    expect refused.stderr().contains(reason)
+
+    start_as_usual()
+    expect hal.get("/members").body == members and gets_in(ann)
+    for name in ["hal", "harriet.lee", "ann", "dee"] {
+      expect try_login(name, "{name} password").status() == 200
+    }
+  })
+}
+
+test "a reset works when the disk is too full for an owner's edit" {
+  with_server(() => {
+    thief = harbormaster()
+    ann = moor(thief, "ann", 1, east: 0)
+    main_host().edit_disk(disk => disk.free_bytes = 0)
+    start_with_reset("a new password")
+    expect ann.patch("/moorings/1/boat", `{"chain":45}`).status() == 507
+    expect not gets_in(thief) and try_login("hal", "a new password").status() == 200
+  })
+}
+
+test "whatever fails, a server that's started with a reset never serves the thief" {
+  with_server(() => {
+    thief = harbormaster()
+    reply = simulate(() => {
+      start_with_reset("a new password")
+      thief.get("/members")
+    })
+
+    expect reply.end is not :status(200)
+    power_loss()
+    start_as_usual()
+    expect not gets_in(thief) and try_login("hal", "hal password").status() == 401
+    expect try_login("hal", "a new password").status() == 200
   })
 }
