@@ -1,11 +1,14 @@
 import json
+import random
+import sim
 import tasks
 import server/scenarios {
   Reply, TestClient, anonymous, as_user, main_host, power_loss, send_sigterm, start, start_command,
   wait,
 }
 import ./scenes {
-  add_mooring, boat, harbormaster, moor, new_diver, set_owner, sign_up, two_neighbors, with_server,
+  Person, add_mooring, boat, harbormaster, moor, new_diver, set_owner, sign_up, two_neighbors,
+  with_server,
 }
 
 with scenarios
@@ -226,5 +229,75 @@ test "whatever fails, a server that's started with a reset never serves the thie
     start_as_usual()
     expect not gets_in(thief) and try_login("hal", "hal password").status() == 401
     expect try_login("hal", "a new password").status() == 200
+  })
+}
+
+// What one member should be able to get in with, and what they no longer should.
+type Account {
+  name: Text,
+  id: Text,
+  password: Text,
+  live: List<TestClient>,
+  ended: List<TestClient>,
+}
+
+fn Account.new(name: Str, person: Person) -> Account {
+  Account { name, id: person.id, password: "{name} password", live: [person.client], ended: [] }
+}
+
+fn Account.replace_password(edit self, password: Str) {
+  @password = password
+  @ended.append(replace(edit @live, []))
+}
+
+fn Account.log_in(edit self, password: Str) {
+  reply = try_login(@name, password)
+  expect reply.status() == if password == @password { 200 } else { 401 }
+  if password == @password { @keep_token(reply) }
+}
+
+fn Account.keep_token(edit self, reply: Reply) {
+  expect reply.text_at("id") == @id
+  @live.push(holder_of(reply))
+}
+
+fn Account.change(edit self, from: Str, to: Str) {
+  if @live.is_empty() { @log_in(@password) }
+  reply = change(@live[0], from, to)
+  expect reply.status() == if from == @password { 200 } else { 403 }
+  if from != @password { return }
+  @replace_password(to)
+  @keep_token(reply)
+}
+
+// There are few passwords, so that an old one is often tried, or chosen again.
+test "only a member's latest password gets in, and only the tokens since it was set" (
+  seed: sim.Seed,
+) {
+  with_server(() => {
+    hal = Person { id: try_login("hal", "hal password").text_at("id"), client: harbormaster() }
+    var accounts = [Account("hal", hal), Account("ann", sign_up("ann"))], rng = random.new(seed)
+    passwords = ["hal password", "ann password", "a new password"]
+    for _ in 0..30 {
+      (who, drawn, other) = (rng.below(2), passwords[rng.below(3)], passwords[rng.below(3)])
+      match rng.below(7) {
+        0..=2 => accounts[who].log_in(drawn)
+        3 | 4 => accounts[who].change(drawn, other)
+        5 => {
+          power_loss()
+          start(["HARBORMASTER_RESET={["", "no"][rng.below(2)]}", "HARBORMASTER_PASSWORD={drawn}"])
+        }
+        else => {
+          start_with_reset(drawn)
+          accounts[0].replace_password(drawn)
+        }
+      }
+
+      for account in accounts {
+        expect account.live.all(gets_in) and not account.ended.any(gets_in)
+      }
+
+      wait(1m)  // so that no wrong password counts against the next step
+    }
   })
 }
