@@ -1,9 +1,7 @@
 # Notes
 
 ## Open questions about the spec
-Each has the answer that the program uses for now.
-
-- **What if a thief changes the harbormaster's password first?** There's no way back in.
+None.
 
 ## What must always hold
 1. No accepted change lets my boat swing into a neighbor's, or crowds one without a waiver. That
@@ -17,8 +15,8 @@ Each has the answer that the program uses for now.
 5. A waiver lapses when either boat's circle grows, whoever's edit made it grow.
 6. Nobody else's edit undoes mine, and nobody edits a field that isn't theirs.
 7. When a waiver is granted, it's for less room than the harbor then asks.
-8. Once my password is changed, neither the old one nor any earlier token gets in, even after a
-   restart.
+8. Once my password is changed or reset, neither the old one nor any earlier token gets in, even
+   after a restart.
 
 ## Other rules
 - A new chart has a tide range of 10 feet, a swing clearance of 10 and a keel clearance of 1, until
@@ -69,5 +67,8 @@ Each has the answer that the program uses for now.
   member's name.
 - Wrong guesses at `old_password` are slowed after five. After ten, that member's changes of password
   get 429, but for one try every 30 s.
+- A password can be changed or reset when the disk is too full for other edits. It may be set to the
+  one that it was, which still ends the tokens.
+- `HARBORMASTER_RESET` is `yes`, `no` or unset. The server won't start with any other value.
 - A member who forgets a password joins again, and the harbormaster moves their mooring or role.
 - Accounts can't be deleted, and a harbormaster can't be demoted.

@@ -41,6 +41,19 @@ Any member can change their own password:
 Use the `token` in the reply from then on, since every earlier one has ended. The member keeps their
 id, role and moorings. A wrong old password gets 403, and a new one that joining would refuse gets 400.
 
+If a thief has changed the harbormaster's password first, stop the server, and start it like this:
+
+    HARBORMASTER_RESET=yes HARBORMASTER_NAME=hal HARBORMASTER_PASSWORD='another password' tmp/main
+
+Before it serves any request, that sets hal's password and ends all of hal's tokens. Hal keeps the
+same id, role and moorings. If the name isn't already a harbormaster's, or the password is missing or
+is one that joining would refuse, the server says why and exits with a failure, having changed no
+account.
+
+**Then take `HARBORMASTER_RESET` out of the settings,** or each start will put that password back.
+Without it, a restart never changes a password. Neither way undoes what a thief did, so look over the
+chart, and the divers in `GET /members`.
+
 ## Routes
 A diver may also own a mooring, and the harbormaster may do everything.
 
@@ -136,6 +149,8 @@ this code means what's said above is only tested.
   fields in a reply.
 - Reading and rounding a survey's position are only tested, on numbers that are drawn from all over
   the range, at and near each half, and written with and without an exponent.
+- Changing and resetting a password are only tested. src/accounts.tests tries every old token over
+  drawn runs of logins, changes, resets and power losses, and has a member race a thief.
 - Also tested: signing in, each role's routes, generated requests, simultaneous edits, crashes and
   disk faults, and that a survey is recorded on a full disk.
 - test/full_harbor.stet runs the built server on a full chart, and test/full_memory.stet has it

@@ -8,3 +8,5 @@ limits src/main.stet
   may edit ($DATA or data) including $MORE_DATA
   // It would let a route out of the proofs of `State.rules`.
   nobody may use saved_state.Tx.skip_proof
+  // It lets code set any member's password, without the old one.
+  only src/reset may use members.allowed_by_app

@@ -50,7 +50,7 @@ fn change_password(caller: SignedIn<Text>, request: Request) -> Response {
 }
 
 // Of joining's rules for a password, this is the one that server/members applies nowhere else.
-fn check_is_not_name(password: Str, member: members.Member) {
+pub fn check_is_not_name(password: Str, member: members.Member) {
   if unicode.name_key(password) == unicode.name_key(member.name) {
     fail error.bad_request(
       "the password can't be the name that you sign in with",

@@ -14,6 +14,7 @@ import ./boat_routes
 import ./harbor_routes
 import ./mooring_routes
 import ./proposal_routes
+import ./reset
 import ./state { database }
 import ./survey_routes
 import ./waiver_routes
@@ -45,13 +46,19 @@ fn main() {
 
   // Check the settings first, since opening the data may upgrade it, and that can't be undone.
   http_config.validate(host)
+  requested_reset = reset.from_settings()
   with saved_state.Store = database.open() {
-    members.add_admin_from_env(
-      "HARBORMASTER_NAME",
-      "HARBORMASTER_PASSWORD",
-      database,
-      Role.harbormaster.rank,
-    )
+    // A reset adds nobody, so that a mistyped name doesn't become a harbormaster's.
+    match requested_reset {
+      some(requested) => requested.apply()
+      none => members.add_admin_from_env(
+        "HARBORMASTER_NAME",
+        "HARBORMASTER_PASSWORD",
+        database,
+        Role.harbormaster.rank,
+      )
+    }
+
     cores.each(config.core_count(port), _ => {
       http.serve(
         host,
