@@ -1,6 +1,7 @@
 import json
 import random
 import sim
+import system
 import tasks
 import server/scenarios {
   Reply, TestClient, anonymous, as_user, main_host, power_loss, send_sigterm, start, start_command,
@@ -173,7 +174,7 @@ test "a reset takes the harbormaster's account back from a thief, and changes no
 }
 
 test "a reset that can't be done says why, exits with a failure, and changes no account" {
-  (setting, reason) = each(
+  (setting, reason) = each<(Text, Text)>(
     ("HARBORMASTER_NAME=ann", "HARBORMASTER_NAME: isn't a harbormaster's"),
     ("HARBORMASTER_NAME=dee", "HARBORMASTER_NAME: isn't a harbormaster's"),
     ("HARBORMASTER_NAME=hall", "HARBORMASTER_NAME: isn't a harbormaster's"),
@@ -182,6 +183,10 @@ test "a reset that can't be done says why, exits with a failure, and changes no 
     ("HARBORMASTER_PASSWORD=x", "too short"),
     ("HARBORMASTER_PASSWORD=iloveyou", "too common"),
     ("HARBORMASTER_NAME=harriet.lee HARBORMASTER_PASSWORD=Harriet.Lee", "can't be the name"),
+    (
+      "HARBORMASTER_PASSWORD={system.decode_file_name(concat(["password", [0xe9]]))}",
+      "isn't UTF-8",
+    ),
     ("HARBORMASTER_RESET=maybe", "HARBORMASTER_RESET"),
   )
 

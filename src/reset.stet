@@ -17,6 +17,10 @@ pub fn from_settings() -> Reset? {
     else fail settings.invalid("HARBORMASTER_NAME", "is needed for a reset")
   password = settings.secret("HARBORMASTER_PASSWORD")
     else fail settings.invalid("HARBORMASTER_PASSWORD", "is needed for a reset")
+  if password.expose().exact_bytes().utf8() is none {
+    fail settings.invalid("HARBORMASTER_PASSWORD", "isn't UTF-8, so no login could send it")
+  }
+
   Reset { name, password }
 }
 
