@@ -4,7 +4,7 @@ import json
 import settings
 import web
 
-const password = "a long password"
+pub const password = "a long password"
 
 // The harbormaster is "hal".
 pub fn start(take more_settings: List<exec.EnvVar> = []) -> exec.Child {

@@ -1,9 +1,10 @@
 // Fills the built server's chart to its limits, and tries each kind of request on it. It prints how
 // long each step takes.
 import exec
+import json
 import tasks
 import web
-import ./built_server { call, enter, moor, start, stop }
+import ./built_server { call, enter, moor, password, start, stop }
 
 const moorings = 3_000
 const waivers = 10_000
@@ -38,6 +39,10 @@ fn drag_to_origin(api: web.Client, number: Int) -> Int {
   view.at("hazards").at("crowding").items().count()
 }
 
+fn is_shut_out(api: web.Client) -> Bool {
+  api.send("/harbor", web.Request {}) is :response(reply) and reply.status == 401
+}
+
 fn main() {
   var server = start()
   (_, api) = enter("/login", "hal")
@@ -69,6 +74,12 @@ fn main() {
   })
 
   step("record a survey", () => drag_to_origin(api, 1) == 0)
+  step("record a survey that's as fine as a body has room for", () => {
+    anchor = json.object().raw("east", "-500.04" + "9".repeat(65_000)).put("north", 0)
+    view = call(api, "POST", "/moorings/1/surveys", json.object().object("anchor", anchor).finish())
+    view.at("anchor").at("east").float() == -500.0
+  })
+
   step("lapse every waiver", () => {
     _ = call(api, "PATCH", "/harbor", `{"tide_range":9}`)
     count_items(api, "/waivers") == 0
@@ -81,6 +92,16 @@ fn main() {
 
   step("list the collisions", () => count_items(api, "/hazards?limit=100") > 0)
   step("list proposals among them", () => count_items(api, "/proposals?limit=100") > 0)
+
+  stop(server)
+  server = start([exec.EnvVar { name: "HARBORMASTER_RESET", value: "yes" }])
+  step("end the harbormaster's tokens by a reset", () => is_shut_out(api))
+  step("change to the longest password", () => {
+    (_, hal) = enter("/login", "hal")
+    change = json.object().put("old_password", password).put("new_password", "p".repeat(4_096))
+    _ = call(hal, "POST", "/password", change.finish())
+    is_shut_out(hal)
+  })
 
   stop(server)
 }
