@@ -8,8 +8,8 @@ None.
    includes two changes that are each safe alone.
 2. No accepted change puts my boat on the bottom at low tide, or on a chain that's too short for
    high tide.
-3. When I'm told the longest workable chain, it works, and no longer one does. If I'm told of none,
-   there is none.
+3. When I'm told the longest workable chain, it works and keeps me clear of ledges and neighbors,
+   and no longer one does. If I'm told of none, there is none.
 4. A position that I measured as a diver is always recorded, to the nearest tenth of a foot, however
    finely I give it, and even when it reveals a collision.
 5. A waiver lapses when either boat's circle grows, whoever's edit made it grow.
@@ -17,21 +17,32 @@ None.
 7. When a waiver is granted, it's for less room than the harbor then asks.
 8. Once my password is changed or reset, neither the old one nor any earlier token gets in, even
    after a restart.
+9. No accepted change to my boat brings it under threat from a ledge, or leaves it nearer to or
+   deeper over one that threatens it, whatever is waived.
+10. Only the harbormaster charts or removes a ledge.
 
 ## Other rules
 - A new chart has a tide range of 10 feet, a swing clearance of 10 and a keel clearance of 1, until
   the harbormaster sets the real ones.
-- A mooring has one depth, and the bottom is taken to be flat across its circle.
-- A gap that's exactly the clearance is enough.
+- A mooring has one depth, and the bottom is taken to be flat across its circle, but for the ledges
+  that are charted. A ledge's depth never changes a radius.
+- A gap that's exactly the clearance is enough, and so is exactly the clearance under a keel.
+- Where a ledge's outline crosses itself, a spot is inside if the way out crosses the line an odd
+  number of times. A stretch that's drawn twice counts twice, so an outline that goes twice around
+  is only a line.
 - A mooring with no boat has no circle, so it takes no room and none is kept for it.
 - A survey is rounded from its digits as they're written, so 162.34999999999999 is 162.3. The range
   applies to the rounded figure, and only that figure is kept.
 - Of two edits to the same field, the one that arrives later stands. That goes for surveys too.
-- The harbormaster's depths, tide and clearances aren't proposals. They're always recorded, as a
-  diver's position is, and the hazards that they reveal are listed.
+- The harbormaster's depths, ledges, tide and clearances aren't proposals. They're always recorded,
+  as a diver's position is, and the hazards that they reveal are listed.
+- Charting, replacing or removing a ledge changes no mooring, waiver or held proposal.
 - A change that eases a hazard isn't held for it, even if it doesn't end it. Crowding holds a change
   only if the circle grows, grounding only if the draft deepens, and a short chain only if it's
-  shortened. A new boat is held for any of them.
+  shortened. A ledge holds it only if the circle grows or the draft deepens. A new boat is held for
+  any of them.
+- No waiver covers a ledge. Accepting a proposal that one holds gets 409 `still_held`, and grants no
+  waiver.
 - Growth at either tide counts as growth, and is measured from the chart just before the edit. So a
   circle that shrinks and then grows back ends its waivers, and a crowded boat that shrinks at low
   water is held if it grows at high.
@@ -43,10 +54,11 @@ None.
 - An acceptance is judged against the chart as it is then, within the waiver that's named. So the
   gap may be smaller than the one that the harbormaster read, but never than that waiver's clearance.
 - A boat stays on the chart when its mooring changes owner.
-- A chain is workable if the proposal would be accepted with it, it reaches high water, and it crowds
-  nobody, counting the waivers that would survive. So a boat that's already too near the bottom may
-  have one, unless its draft deepens. For a proposal whose chain was too short, the longest is longer
-  than the one that was asked for.
+- A chain is workable if the proposal would be accepted with it, it reaches high water, no ledge
+  would threaten the boat on it, and it crowds nobody, counting the waivers that would survive. So a
+  boat that's already too near the bottom may have one, unless its draft deepens, and one that's
+  already threatened may be told of none, though it can still take in chain. For a proposal whose
+  chain was too short, the longest is longer than the one that was asked for.
 - A smaller tide range widens the circles at high water, so it ends waivers all over the harbor.
 - A waiver's clearance is above zero, so none lets two circles overlap. An overlap stays listed as a
   hazard.
