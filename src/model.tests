@@ -1,7 +1,9 @@
 // A slow, plain chart, written from SPEC.md and NOTES.md, for agreement.tests to compare the server
 // with. It shares no code with the server, and has to stay that way. Each edit returns the status
 // that its route should.
+import big
 import json { Json }
+import math { tau }
 
 pub type Feet = Decimal(1)
 
@@ -37,6 +39,45 @@ fn square(length: Feet) -> F64 { F64(length.units * length.units) }
 fn radius(boat: Boat, water: Feet) -> Feet {
   reach = max(square(boat.chain) - square(water), 0.0).sqrt().ceil()
   Feet.units(reach.to_int() else panic("out of range")) + boat.length
+}
+
+// The square of `a * b + c * d`, which may be too large for any fixed size.
+fn big_square(a: Int, b: Int, c: Int = 0, d: Int = 0) -> big.Integer {
+  sum = big.Integer.from_int(a).mul_int(b).add(big.Integer.from_int(c).mul_int(d))
+  sum.mul(sum)
+}
+
+// Whether some point of the line from a to b is less than `reach` from the origin. In tenths.
+fn passes_within(a: (Int, Int), b: (Int, Int), reach: Int) -> Bool {
+  (east, north) = (b.0 - a.0, b.1 - a.1)
+
+  // The nearest point is `along` of these parts of the way from a.
+  parts = max(east * east + north * north, 1)
+  along = (-a.0 * east - a.1 * north).clamp(0, parts)
+  apart = big_square(a.0, parts, along, east).add(big_square(a.1, parts, along, north))
+  apart.compare(big_square(reach, parts)) < 0
+}
+
+pub fn distance_to_ledge(anchor: Anchor, outline: [Anchor]) -> Feet {
+  corners = outline.map(at => ((at.east - anchor.east).units, (at.north - anchor.north).units))
+  sides = List.filled_by(corners.size, i => (corners[i], corners[(i + 1) % corners.size]))
+
+  // A line that winds around the anchor an odd number of times has it inside.
+  var angle = 0.0
+  for (a, b) in sides {
+    angle += F64(a.0 * b.1 - a.1 * b.0).atan2(F64(a.0 * b.0 + a.1 * b.1))
+  }
+
+  if ((angle / tau).round().to_int() else panic("out of range")) % 2 != 0 { return 0 }
+
+  // The largest circle that no side cuts into, found a bit at a time.
+  var clear = 0
+  for bit in reverse 0..22 {
+    wider = clear + (1 << bit)
+    if not sides.any(((a, b)) => passes_within(a, b, wider)) { clear = wider }
+  }
+
+  Feet.units(clear)
 }
 
 // At low water, and at high.
