@@ -4,6 +4,7 @@ import server/store
 import ./feet { Depth, Position }
 import ./harbor { Harbor, starting_harbor }
 import ./hazards { Crowding, Hazards }
+import ./ledge { Ledge }
 import ./mooring { Boat, BoatChanges, Mooring, Number, Pair, Proposal, Survey, Waiver, pair }
 import ./plot { Plot }
 import ./promises
@@ -16,6 +17,7 @@ pub type Chart {
   pub readonly surveys: store.Table<(Number, Text), Survey> = store.Table(),
   pub readonly held: store.Table<Number, Proposal> = store.Table(),
   pub readonly waivers: store.Table<Pair, Waiver> = store.Table(),
+  pub readonly ledges: store.Table<Number, Ledge> = store.Table(),
 }
 
 pub Chart is store.Tables { may edit }
@@ -294,6 +296,24 @@ pub fn Chart.revoke_waiver(edit self, a: Number, b: Number) {
   claim promises.sets_only_waiver(old self, self, a, b, none)
 
   @waivers.remove(pair(a, b))
+}
+
+// Fails with 404 if there's no such ledge.
+pub fn Chart.ledge(self, number: Number) -> Ledge { error.found(@ledges.get(number)) }
+
+// Adds the ledge or replaces it, whatever boats it threatens.
+pub fn Chart.set_ledge(edit self, number: Number, take ledge: Ledge) {
+  claim identical(self, Chart { ..old self, ledges: @ledges })
+  claim promises.sets_only_ledge(old self, self, number, ledge)
+
+  @ledges.put(number, ledge)
+}
+
+pub fn Chart.remove_ledge(edit self, number: Number) {
+  claim identical(self, Chart { ..old self, ledges: @ledges })
+  claim promises.sets_only_ledge(old self, self, number, none)
+
+  @ledges.remove(number)
 }
 
 // Every edit of a mooring goes through here, so that no waiver is overlooked.

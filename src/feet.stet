@@ -8,6 +8,7 @@ pub const max_chain: Feet = 2_000
 
 pub type Coordinate = Feet where -100_000 <= it <= 100_000
 pub type Depth = Feet where 0 <= it <= 500
+pub type LedgeDepth = Feet where -60 <= it <= 500  // A negative one dries.
 pub type TideRange = Feet where 0 <= it <= 60
 pub type Chain = Feet where 0.1 <= it <= max_chain
 pub type BoatLength = Feet where 0.1 <= it <= 500

@@ -12,6 +12,7 @@ import ./access { Role }
 import ./accounts
 import ./boat_routes
 import ./harbor_routes
+import ./ledge_routes
 import ./mooring_routes
 import ./proposal_routes
 import ./reset
@@ -27,6 +28,7 @@ fn add_routes(edit router: http.Router<Text>) {
   proposal_routes.add_routes(edit router)
   survey_routes.add_routes(edit router)
   waiver_routes.add_routes(edit router)
+  ledge_routes.add_routes(edit router)
   router.health("/healthz", () => true)
 }
 

@@ -5,7 +5,8 @@ import server/access_test { Customer }
 import server/request_search
 import server/scenarios { Reply, TestClient, as_user }
 import ./scenes {
-  add_mooring, harbormaster, moor, new_diver, sign_up, survey, two_neighbors, with_server,
+  add_mooring, chart_ledge, harbormaster, moor, new_diver, sign_up, survey, two_neighbors,
+  with_server,
 }
 
 with scenarios
@@ -46,8 +47,8 @@ test "whatever fails, just one of two clashing proposals gets on the chart" {
 }
 
 // Two neighbors who are close enough for a few requests to crowd them. The set-up passes through a
-// new password, a held proposal, its acceptance and a waiver, so that the tests below can reach
-// those.
+// new password, a held proposal, its acceptance, a waiver and a ledge, so that the tests below can
+// reach those.
 fn set_up_neighbors(name: Str) -> Customer {
   hal = harbormaster()
   first = hal.get("/moorings").int_at("items.size") + 1
@@ -67,6 +68,7 @@ fn set_up_neighbors(name: Str) -> Customer {
   expect hal.post("/moorings/{first}/proposal/accept", acceptance).status() == 200
   expect hal.put("/waivers/{first}/{second}", `{"clearance":4}`).status() == 200
   expect owner.patch("/moorings/{first}/boat", `{"length":24}`).status() == 202
+  expect chart_ledge(hal, first, depth: 2, [(first * 1_000, 75)]).status() == 200
 
   Customer {
     people: [hal, diver, owner, neighbor],

@@ -4,6 +4,7 @@ import ./chart { Chart }
 import ./feet { Chain, Feet }
 import ./harbor { Harbor }
 import ./hazards { Hazards }
+import ./ledge { Ledge }
 import ./mooring { Boat, BoatChanges, Mooring, Number, Pair, Proposal, Waiver }
 import ./review { WaiverOffer }
 import ./swing
@@ -169,10 +170,10 @@ pub spec fn rides_no_worse(before: Chart, after: Chart, number: Number) -> Bool 
     and (if is_too_short(after.harbor, now) { old_boat is some(was) and boat.chain >= was.chain })
 }
 
-// The harbor's figures are as they were, and so are every other mooring's fields, held proposal and
-// surveys.
+// The harbor's figures and the ledges are as they were, and so are every other mooring's fields,
+// held proposal and surveys.
 pub spec fn others_are_unchanged(before: Chart, after: Chart, number: Number) -> Bool {
-  after.harbor == before.harbor and every other: Number {
+  after.harbor == before.harbor and identical(after.ledges, before.ledges) and every other: Number {
     if other != number {
       after.moorings.row(other) == before.moorings.row(other)
         and after.held.row(other) == before.held.row(other)
@@ -203,6 +204,13 @@ pub spec fn sets_only_waiver(
   every key: Pair {
     after.waivers.row(key)
       == if key == (min(a, b), max(a, b)) { waiver } else { before.waivers.row(key) }
+  }
+}
+
+// The ledge with that number is now this one, or none, and every other is as it was.
+pub spec fn sets_only_ledge(before: Chart, after: Chart, number: Number, ledge: Ledge?) -> Bool {
+  every key: Number {
+    after.ledges.row(key) == if key == number { ledge } else { before.ledges.row(key) }
   }
 }
 

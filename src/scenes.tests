@@ -66,3 +66,15 @@ pub fn two_neighbors(apart: Int) -> (TestClient, TestClient, TestClient) {
   hal = harbormaster()
   (hal, moor(hal, "ann", 1, east: 0), moor(hal, "bo", 2, east: apart))
 }
+
+// Its west side is 100 feet east of the origin.
+pub const hen: List<(Int, Int)> = [(100, -50), (140, -50), (140, 50), (100, 50)]
+
+// Each corner is (east, north).
+pub fn chart_ledge(caller: TestClient, number: Int, depth: Int, corners: [(Int, Int)]) -> Reply {
+  outline =
+    corners.map(((east, north)) => json.object().put("east", east).put("north", north).finish())
+  ledge =
+    json.object().put("name", "Ledge").put("depth", depth).raw("outline", "[{outline.join(",")}]")
+  caller.put("/ledges/{number}", ledge.finish())
+}

@@ -13,13 +13,14 @@ pub const database = saved_state.Database<State>.new()
 
 pub const max_moorings = 3_000
 pub const max_waivers = 10_000
+pub const max_ledges = 200
 
 pub State is saved_state.Stored {
   keeps_members = true
 
   fn rules(before: State, after: State, edit tx: Tx) {
     // A new table won't compile until it's listed here.
-    Chart { harbor, moorings, surveys, held, waivers } = after.chart
+    Chart { harbor, moorings, surveys, held, waivers, ledges } = after.chart
 
     kept_room = tx.keeps_rule(
       "no boat is given a circle that crowds a neighbor without a waiver",
@@ -64,6 +65,7 @@ pub State is saved_state.Stored {
         access.is_harbormaster(tx)
           or (now is none and safeguards.is_outgrown(before.chart, after.chart, key))
       })
+      and ledges.all_changes(before.chart.ledges, (_, _, _) => access.is_harbormaster(tx))
 
     kept_rights = tx.keeps_rule("nobody edits a field that isn't theirs", within_rights)
     proved require kept_rights
@@ -103,6 +105,12 @@ pub State is saved_state.Stored {
       "the chart has at most 10,000 waivers",
       waivers.size() <= max_waivers,
       message: "The chart has too many waivers.",
+    )
+
+    tx.guard_rule(
+      "the chart has at most 200 ledges",
+      ledges.size() <= max_ledges,
+      message: "The chart has too many ledges.",
     )
 
     // These never run. They're in the words of promises.stet, so a slip in a safeguard above can't

@@ -3,9 +3,11 @@
 import ./access { Role }
 import ./feet { Feet, Position }
 import ./harbor { Harbor, starting_harbor }
+import ./ledge { Ledge }
 import ./mooring { BoatChanges, Number, Proposal, Survey, Waiver }
 
 const origin = Position { east: 0, north: 0 }
+const rock = Ledge { name: "Hen", depth: 0, outline: [origin] }
 
 fn propose(edit chart: Chart, number: Number, changes: BoatChanges) {
   _ = chart.propose(number, Proposal { id: "p", changes, proposed_at: Moment.epoch() })
@@ -22,10 +24,12 @@ fn survey_by(diver: Str, anchor: Position) -> Survey {
   Survey { anchor, diver, recorded_at: Moment.epoch() }
 }
 
-// Whether the rules let this member make the edit, on a chart that has two of Ann's boats.
+// Whether the rules let this member make the edit, on a chart that has two of Ann's boats and
+// a ledge.
 fn is_allowed<E>(user_id: Str, role: Role, make_edit: fn(edit Chart) fails E) -> Bool {
   var before = State {}
   for number in 1..=2 { moor(edit before.chart, number) }
+  before.chart.set_ledge(1, rock)
   var after = copy before, tx = saved_state.fake_tx(user_id, Moment.epoch(), role.rank)
   make_edit(edit after.chart)
   saved_state.run_rules(before, after, edit tx)
@@ -63,12 +67,15 @@ fn make_harbormasters_edit(edit chart: Chart, which: Int) {
     1 => chart.set_owner(1, "bo")
     2 => chart.set_harbor(Harbor { ..starting_harbor, keel_clearance: 2 })
     3 => chart.grant_waiver(1, 2, Waiver { clearance: 1 })
+    4 => chart.set_ledge(2, rock)
+    5 => chart.set_ledge(1, Ledge { ..rock, depth: 20 })
+    6 => chart.remove_ledge(1)
     else => _ = chart.add_mooring(3, origin, 30)
   }
 }
 
 test "the rest is the harbormaster's" {
-  which = each(0..5)
+  which = each(0..8)
   expect is_allowed("hal", :harbormaster, chart => make_harbormasters_edit(edit chart, which))
   expect not is_allowed("ann", :diver, chart => make_harbormasters_edit(edit chart, which))
 }

@@ -118,6 +118,14 @@ pub fn proposal(plot: Plot, number: Number) -> ProposalView {
   }
 }
 
+pub data LedgeView is Json { number: Number, name: Text, depth: Feet, outline: List<Position> }
+
+// Fails with 404 if there's no such ledge.
+pub fn ledge(plot: Plot, number: Number) -> LedgeView {
+  row = plot.chart.ledge(number)
+  LedgeView { number, name: row.name, depth: row.depth, outline: row.outline }
+}
+
 pub type PageSize = Int where 1 <= it <= 100
 
 // `from` is the `next` of the page before.
