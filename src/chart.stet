@@ -200,7 +200,7 @@ fn Chart.try_boat(edit self, number: Number, boat: Boat, offer: WaiverOffer?) ->
   }
 
   current = @mooring(number)
-  Hazards { crowding, grounding, short_chain } =
+  Hazards { crowding, grounding, short_chain, .. } =
     review.objections(Plot(self), number, current, boat)
   if grounding is not none or short_chain is not none { return false }
   if not crowding.all(found => offer is some(terms) and terms.covers(found)) { return false }

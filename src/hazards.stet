@@ -4,6 +4,7 @@ import json { Json }
 import ./chart { Chart }
 import ./feet { Feet }
 import ./harbor { Harbor }
+import ./ledge { Ledge, Threat }
 import ./mooring { Mooring, Number, pair }
 import ./plot { Plot, Plotted }
 import ./promises
@@ -14,11 +15,17 @@ pub data Crowding { neighbor: Number, gap: Feet, needed: Feet }
 pub data Grounding { under_keel: Feet, needed: Feet }
 pub data ShortChain { chain: Feet, needed: Feet }
 
-pub data Hazards { crowding: List<Crowding>, grounding: Grounding?, short_chain: ShortChain? }
+pub data Hazards {
+  crowding: List<Crowding>,
+  grounding: Grounding?,
+  short_chain: ShortChain?,
+  ledges: List<Threat>,
+}
+
 pub Hazards is Json { writes_null = true }
 
 pub fn Hazards.is_empty(self) -> Bool {
-  @crowding.is_empty() and @grounding is none and @short_chain is none
+  @crowding.is_empty() and @grounding is none and @short_chain is none and @ledges.is_empty()
 }
 
 pub fn find(plot: Plot, number: Number, mooring: Mooring) -> Hazards {
@@ -29,6 +36,7 @@ pub fn find(plot: Plot, number: Number, mooring: Mooring) -> Hazards {
     crowding: crowding(plot, number, mooring),
     grounding: grounding(plot.chart.harbor, mooring),
     short_chain: short_chain(plot.chart.harbor, mooring),
+    ledges: threats(plot, mooring),
   }
 }
 
@@ -53,7 +61,7 @@ fn crowding(plot: Plot, number: Number, mooring: Mooring) -> List<Crowding> {
   keeps_waivers =
     mooring.swings_within(chart.harbor, chart.moorings.get(number)?.swing(chart.harbor))
   var too_close = List<Crowding>()
-  for Plotted { number: neighbor, circle: theirs } in plot.circles {
+  for Plotted { number: neighbor, circle: theirs, .. } in plot.circles {
     if neighbor == number or swing.has_gap(circle, theirs, chart.harbor.swing_clearance) {
       continue
     }
@@ -93,4 +101,19 @@ fn short_chain(harbor: Harbor, mooring: Mooring) -> ShortChain? {
 
   (chain, needed) = ((try mooring.boat).chain, mooring.high_water(harbor))
   if chain < needed { ShortChain { chain, needed } } else { none }
+}
+
+// The ledges that the boat could swing onto, or too near, at low water.
+fn threats(plot: Plot, mooring: Mooring) -> List<Threat> {
+  (some(circle), some(boat)) = (mooring.circle(), mooring.boat) else return []
+  plot.ledges.filter_map(
+    near => near.ledge.threat(near.number, plot.chart.harbor, circle, boat.draft)
+  )
+}
+
+// The moorings whose boats the ledge threatens.
+pub fn threatened_by(plot: Plot, number: Number, ledge: Ledge) -> List<Number> {
+  plot.circles
+    .filter(boat => ledge.threat(number, plot.chart.harbor, boat.circle, boat.draft) is not none)
+    .map(boat => boat.number)
 }

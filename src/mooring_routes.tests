@@ -86,12 +86,13 @@ test "a keel that's too near the bottom is a hazard, and so is a chain that high
   with_server(() => {
     hal = harbormaster()
     _ = moor(hal, "ann", 1, east: 0)
-    expect hazards_at(hal, "5") == `{"crowding":[],"grounding":null,"short_chain":null}`
+    expect hazards_at(hal, "5") == `{"crowding":[],"grounding":null,"short_chain":null,"ledges":[]}`
     expect hazards_at(hal, "4.9")
-      == `{"crowding":[],"grounding":{"under_keel":0.9,"needed":1.0},"short_chain":null}`
-    expect hazards_at(hal, "40") == `{"crowding":[],"grounding":null,"short_chain":null}`
+      == `{"crowding":[],"grounding":{"under_keel":0.9,"needed":1.0},"short_chain":null,"ledges":[]}`
+    expect hazards_at(hal, "40")
+      == `{"crowding":[],"grounding":null,"short_chain":null,"ledges":[]}`
     expect hazards_at(hal, "40.1")
-      == `{"crowding":[],"grounding":null,"short_chain":{"chain":50.0,"needed":50.1}}`
+      == `{"crowding":[],"grounding":null,"short_chain":{"chain":50.0,"needed":50.1},"ledges":[]}`
   })
 }
 

@@ -1,13 +1,20 @@
 // A chart with every boat's circle worked out. One request may compare each circle with thousands
 // of others, and reading a row each time would be most of its work.
 import ./chart { Chart }
+import ./feet { Draft }
+import ./ledge { Ledge }
 import ./mooring { Number }
 import ./swing { Circle }
 
-pub data Plotted { number: Number, circle: Circle }
+pub data Plotted { number: Number, circle: Circle, draft: Draft }
+pub data PlottedLedge { number: Number, ledge: Ledge }
 
-// The circles are those at low water, in the order of their numbers.
-pub type Plot { pub readonly chart: read Chart, pub readonly circles: List<Plotted> }
+// The circles are those at low water. Both lists are in the order of their numbers.
+pub type Plot {
+  pub readonly chart: read Chart,
+  pub readonly circles: List<Plotted>,
+  pub readonly ledges: List<PlottedLedge>,
+}
   claim every plotted in @circles { circle_at(@chart, plotted.number) == plotted.circle }
   claim every number: Number {
     if circle_at(@chart, number) is not none { @circles.any(plotted => plotted.number == number) }
@@ -20,8 +27,15 @@ pub fn Plot.new(chart: Chart) -> Plot {
 
   var circles = List<Plotted>()
   for row in chart.moorings.all() {
-    if row.value().circle() is some(circle) { circles.push(Plotted { number: row.key(), circle }) }
+    mooring = row.value()
+    (some(circle), some(boat)) = (mooring.circle(), mooring.boat) else continue
+    circles.push(Plotted { number: row.key(), circle, draft: boat.draft })
   }
 
-  Plot { chart, circles }
+  var ledges = List<PlottedLedge>()
+  for row in chart.ledges.all() {
+    ledges.push(PlottedLedge { number: row.key(), ledge: row.value() })
+  }
+
+  Plot { chart, circles, ledges }
 }

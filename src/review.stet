@@ -32,6 +32,7 @@ pub fn objections(plot: Plot, number: Number, current: Mooring, boat: Boat) -> H
   var found = hazards.find(plot, number, proposed)
   harbor = plot.chart.harbor
   if proposed.swings_within(harbor, current.swing(harbor)) { found.crowding.clear() }
+  found.ledges.clear()  // No ledge holds a proposal yet.
   if current.boat is some(was) {
     if boat.draft <= was.draft { found.grounding = none }
     if boat.chain >= was.chain { found.short_chain = none }

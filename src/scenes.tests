@@ -3,9 +3,12 @@ import json
 import server/scenarios { Reply, TestClient, anonymous, as_user }
 import ./main
 
-pub fn with_server(scene: fn()) {
+pub fn with_server(scene: fn()) { with_server_on([], scene) }
+
+// The disk starts with these files.
+pub fn with_server_on(files: [(Str, [u8])], scene: fn()) {
   settings: List<Text> = ["HARBORMASTER_NAME=hal", "HARBORMASTER_PASSWORD=hal password"]
-  scenarios.run(main.main, settings: settings, scene)
+  scenarios.run(main.main, settings: settings, files: files, scene)
 }
 
 pub data Person { id: Text, client: TestClient }
@@ -58,6 +61,12 @@ pub fn survey(diver: TestClient, number: Int, east: Int) -> Reply {
 pub fn survey_as_written(diver: TestClient, number: Int, east: Str, north: Str) -> Reply {
   anchor = json.object().raw("east", east).raw("north", north)
   diver.post("/moorings/{number}/surveys", json.object().object("anchor", anchor).finish())
+}
+
+// The harbormaster, and the owner of mooring 1, whose boat swings 60 feet around the origin.
+pub fn one_boat() -> (TestClient, TestClient) {
+  hal = harbormaster()
+  (hal, moor(hal, "ann", 1, east: 0))
 }
 
 // The harbormaster, and the owners of moorings 1 and 2. At 130 feet apart, their boats have exactly

@@ -118,12 +118,19 @@ pub fn proposal(plot: Plot, number: Number) -> ProposalView {
   }
 }
 
-pub data LedgeView is Json { number: Number, name: Text, depth: Feet, outline: List<Position> }
+pub data LedgeView is Json {
+  number: Number,
+  name: Text,
+  depth: Feet,
+  outline: List<Position>,
+  threatens: List<Number>,
+}
 
 // Fails with 404 if there's no such ledge.
 pub fn ledge(plot: Plot, number: Number) -> LedgeView {
   row = plot.chart.ledge(number)
-  LedgeView { number, name: row.name, depth: row.depth, outline: row.outline }
+  threatens = hazards.threatened_by(plot, number, row)
+  LedgeView { number, name: row.name, depth: row.depth, outline: row.outline, threatens }
 }
 
 pub type PageSize = Int where 1 <= it <= 100

@@ -1,0 +1,2 @@
+
+282639421 5573 13 2 4095
