@@ -200,9 +200,9 @@ fn Chart.try_boat(edit self, number: Number, boat: Boat, offer: WaiverOffer?) ->
   }
 
   current = @mooring(number)
-  Hazards { crowding, grounding, short_chain, .. } =
+  Hazards { crowding, grounding, short_chain, ledges } =
     review.objections(Plot(self), number, current, boat)
-  if grounding is not none or short_chain is not none { return false }
+  if grounding is not none or short_chain is not none or not ledges.is_empty() { return false }
   if not crowding.all(found => offer is some(terms) and terms.covers(found)) { return false }
 
   @put(number, Mooring { ..current, boat })

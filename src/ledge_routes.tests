@@ -1,7 +1,9 @@
+import json
+import tasks
 import server/scenarios { Reply, TestClient, anonymous, kill, power_loss, start }
 import ./scenes {
-  chart_ledge, harbormaster, hen, moor, new_diver, one_boat, survey_as_written, with_server,
-  with_server_on,
+  boat, chart_ledge, harbormaster, hen, moor, new_diver, one_boat, survey_as_written, two_neighbors,
+  with_server, with_server_on,
 }
 
 with scenarios
@@ -169,6 +171,128 @@ test "a boat may lie in a ledge's cove, but not inside its outline" {
     }
 
     expect threats_to(ann, 1) == "[]"
+    held = ann.patch("/moorings/1/boat", boat)
+    expect held.status() == 202 and held.json_at("hazards.ledges") == both
+    expect held.json_at("longest_chain") == "null"
+  })
+}
+
+fn propose(owner: TestClient, changes: Str) -> Reply { owner.patch("/moorings/1/boat", changes) }
+
+test "a chain that would reach a ledge is held, and the longest that keeps clear is accepted" {
+  with_server(() => {
+    (hal, ann) = one_boat()
+    expect chart_ledge(hal, 1, depth: 3, hen).json_at("threatens") == "[]"
+    held = propose(ann, `{"chain":90}`)
+    expect held.status() == 202 and held.json_at("longest_chain") == "76.1"
+    expect held.json_at("hazards.ledges") == `[{"ledge":1,"gap":-4.9,"under_keel":-1.0}]`
+
+    too_long = propose(ann, `{"chain":76.2}`)
+    expect too_long.status() == 202 and too_long.json_at("hazards.ledges.0.gap") == "9.9"
+    expect propose(ann, `{"chain":76.1}`).status() == 200
+  })
+}
+
+test "a boat may swing over a ledge that it clears, but may not then get deeper" {
+  with_server(() => {
+    (hal, ann) = one_boat()
+    expect chart_ledge(hal, 1, depth: 5, hen).status() == 200
+    expect propose(ann, `{"chain":90}`).status() == 200
+    expect ann.get("/hazards").json_at("items") == "[]"
+
+    held = propose(ann, `{"draft":4.1}`)
+    expect held.status() == 202 and held.json_at("longest_chain") == "76.1"
+    expect held.json_at("hazards.ledges") == `[{"ledge":1,"gap":-4.9,"under_keel":0.9}]`
+    acceptance = json.object().put("id", held.text_at("id")).finish()
+    refused = hal.post("/moorings/1/proposal/accept", acceptance)
+    expect refused.status() == 409 and refused.text_at("error") == "still_held"
+
+    expect hal.patch("/harbor", `{"keel_clearance":1.5}`).status() == 200
+    at_risk = ann.get("/hazards")
+    expect at_risk.int_at("items.size") == 1 and at_risk.int_at("items.0.number") == 1
+    expect at_risk.json_at("items.0.hazards.ledges") == `[{"ledge":1,"gap":-4.9,"under_keel":1.0}]`
+  })
+}
+
+test "a threatened boat may take in chain, and its proposal is judged by the ledges as they are" {
+  with_server(() => {
+    (hal, ann) = one_boat()
+    expect chart_ledge(hal, 7, depth: -2, [(30, 40)]).json_at("threatens") == "[1]"
+    expect threats_to(ann, 1) == `[{"ledge":7,"gap":-10.0,"under_keel":-6.0}]`
+    expect propose(ann, `{"name":"Puffin"}`).status() == 200
+    eased = propose(ann, `{"chain":49}`)
+    expect eased.status() == 200 and eased.json_at("hazards.ledges.0.gap") == "-8.8"
+
+    held = propose(ann, `{"chain":49.5}`)
+    expect held.status() == 202 and held.json_at("hazards.ledges.0.gap") == "-9.4"
+    expect held.json_at("longest_chain") == "null"
+
+    expect hal.delete("/ledges/7").status() == 204
+    expect ann.get("/moorings/1").json_at("boat.chain") == "49.0"
+    waiting = ann.get("/moorings/1/proposal")
+    expect waiting.text_at("id") == held.text_at("id")
+    expect waiting.json_at("longest_chain") == "2000.0"
+    expect waiting.json_at("hazards")
+      == `{"crowding":[],"grounding":null,"short_chain":null,"ledges":[]}`
+  })
+}
+
+test "a threatened boat is held if it's worse in any way, though it's better in another" {
+  with_server(() => {
+    (hal, ann) = one_boat()
+    _ = chart_ledge(hal, 1, depth: 0, [(0, 65)])
+
+    // The last would take the radii from 60 and 50 feet to 58 and 50.8.
+    for changes in [
+      `{"chain":49,"draft":4.1}`,
+      `{"chain":51,"draft":3}`,
+      `{"length":6,"chain":60}`,
+    ] {
+      held = propose(ann, changes)
+      expect held.status() == 202 and held.int_at("hazards.ledges.size") == 1
+    }
+
+    // The ledge would still threaten this one, but only its short chain holds it.
+    short = propose(ann, `{"chain":39.9,"length":33}`)
+    expect short.status() == 202 and short.json_at("hazards.ledges") == "[]"
+  })
+}
+
+test "no waiver covers a ledge, and the longest chain allows for neighbors and ledges together" {
+  with_server(() => {
+    (hal, ann, _) = two_neighbors(apart: 162)
+    expect hal.put("/waivers/1/2", `{"clearance":5}`).status() == 200
+    waivers = `[{"moorings":[1,2],"clearance":5.0}]`
+    expect chart_ledge(hal, 1, depth: 0, [(0, 95)]).status() == 200
+    expect ann.get("/waivers").json_at("items") == waivers
+
+    held = propose(ann, `{"chain":80}`)
+    expect held.json_at("hazards.crowding") == `[{"neighbor":2,"gap":7.8,"needed":10.0}]`
+    expect held.json_at("hazards.ledges") == `[{"ledge":1,"gap":0.8,"under_keel":-4.0}]`
+    expect held.json_at("longest_chain") == "71.5"
+
+    offer = json.object().put("neighbors", [2]).put("clearance", 6)
+    acceptance = json.object().put("id", held.text_at("id")).object("waiver", offer).finish()
+    refused = hal.post("/moorings/1/proposal/accept", acceptance)
+    expect refused.status() == 409 and refused.text_at("error") == "still_held"
+    expect ann.get("/waivers").json_at("items") == waivers
+
+    expect hal.delete("/ledges/1").status() == 204
+    expect ann.get("/moorings/1/proposal").json_at("longest_chain") == "78.0"
+    expect hal.post("/moorings/1/proposal/accept", acceptance).status() == 200
+  })
+}
+
+test "if a ledge is charted as a boat grows, the change is held or the harbormaster is told" {
+  with_server(() => {
+    (hal, ann) = one_boat()
+    replies = simulate(only: [], () => tasks.map_index(2, i => {
+      if i == 0 { chart_ledge(hal, 1, depth: 3, hen) } else { propose(ann, `{"chain":90}`) }
+    }))
+
+    outcome = (replies[0].json_at("threatens"), replies[1].status())
+    expect outcome == ("[]", 202) or outcome == ("[1]", 200)
+    expect ann.get("/ledges/1").json_at("threatens") == outcome.0
   })
 }
 

@@ -31,9 +31,10 @@ pub fn objections(plot: Plot, number: Number, current: Mooring, boat: Boat) -> H
   proposed = Mooring { ..current, boat }
   var found = hazards.find(plot, number, proposed)
   harbor = plot.chart.harbor
-  if proposed.swings_within(harbor, current.swing(harbor)) { found.crowding.clear() }
-  found.ledges.clear()  // No ledge holds a proposal yet.
+  is_no_wider = proposed.swings_within(harbor, current.swing(harbor))
+  if is_no_wider { found.crowding.clear() }
   if current.boat is some(was) {
+    if is_no_wider and boat.draft <= was.draft { found.ledges.clear() }
     if boat.draft <= was.draft { found.grounding = none }
     if boat.chain >= was.chain { found.short_chain = none }
   }
@@ -49,8 +50,8 @@ pub fn WaiverOffer.covers(self, crowding: Crowding) -> Bool {
   @neighbors.has(crowding.neighbor) and crowding.gap >= @clearance
 }
 
-// The longest chain on which this boat would be accepted, crowd nobody and reach high water, or
-// none if no length would do.
+// The longest chain on which this boat would be accepted, crowd nobody, keep off the ledges and
+// reach high water, or none if no length would do.
 pub fn longest_chain(plot: Plot, number: Number, current: Mooring, boat: Boat) -> Chain? {
   proved require plot.chart.moorings.row(number) == current
 
@@ -59,7 +60,8 @@ pub fn longest_chain(plot: Plot, number: Number, current: Mooring, boat: Boat) -
   // No chain changes what's under the keel, so that matters only if it holds the proposal.
   if objections(plot, number, current, boat).grounding is not none { return none }
 
-  // Past this length, more chain can only add crowding, so the workable lengths are one range.
+  // Past this length, more chain can only add crowding and threats, so the workable lengths are
+  // one range.
   shortest: Chain = max(current.high_water(plot.chart.harbor), 0.1)
   proof less_chain_is_workable(plot.chart, number, current, boat, shortest)
   if not works(plot, number, current, boat, shortest) { return none }
@@ -87,7 +89,7 @@ fn works(plot: Plot, number: Number, current: Mooring, boat: Boat, chain: Chain)
   claim result == promises.is_workable(plot.chart, number, current, boat, chain)
 
   found = hazards.find(plot, number, Mooring { ..current, boat: Boat { ..boat, chain } })
-  found.crowding.is_empty() and found.short_chain is none
+  found.crowding.is_empty() and found.ledges.is_empty() and found.short_chain is none
 }
 
 proof fn less_chain_is_workable(
