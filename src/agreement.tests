@@ -5,14 +5,21 @@ import json { Json }
 import random { Rng }
 import sim
 import server/scenarios { TestClient, kill, start }
-import ./model { Anchor, Boat, Changes, Feet, Figures, Model }
+import ./model { Anchor, Boat, Changes, Feet, Figures, Ledge, Model, Threat }
 import ./scenes { Person, harbormaster, new_diver, sign_up, with_server }
 
 with scenarios
 
 data Radii { low_water: Feet, high_water: Feet }
 data Crowding { neighbor: Int }
-data Hazards { crowding: List<Crowding>, grounding: Shortfall?, short_chain: Shortfall? }
+
+data Hazards {
+  crowding: List<Crowding>,
+  grounding: Shortfall?,
+  short_chain: Shortfall?,
+  ledges: List<Threat>,
+}
+
 data Shortfall { needed: Feet }
 
 data ShownMooring is Json {
@@ -28,6 +35,14 @@ data ShownMooring is Json {
 data ShownProposal is Json { number: Int, changes: Changes }
 data ShownWaiver is Json { moorings: List<Int>, clearance: Feet }
 data ShownSurvey is Json { anchor: Anchor }
+
+data ShownLedge is Json {
+  number: Int,
+  name: Text,
+  depth: Feet,
+  outline: List<Anchor>,
+  threatens: List<Int>,
+}
 
 fn listed<T: Json + Owned>(client: TestClient, path: Str) -> List<T> {
   json.decode<List<T>>(client.get(path).json_at("items"))
@@ -54,6 +69,7 @@ fn Model.shown(self, number: Int) -> ShownMooring {
       } else {
         none
       },
+      ledges: @threats(number),
     },
   }
 }
@@ -61,7 +77,7 @@ fn Model.shown(self, number: Int) -> ShownMooring {
 fn expect_agreement(model: Model, client: TestClient) {
   numbers = model.berths.keys().sorted()
   moorings = numbers.map(number => model.shown(number))
-  safe = Hazards { crowding: [], grounding: none, short_chain: none }
+  safe = Hazards { crowding: [], grounding: none, short_chain: none, ledges: [] }
   expect json.decode<Figures>(client.get("/harbor").body) == model.figures
   expect listed<ShownMooring>(client, "/moorings") == moorings
   expect listed<ShownMooring>(client, "/hazards") == moorings.filter(shown => shown.hazards != safe)
@@ -72,6 +88,12 @@ fn expect_agreement(model: Model, client: TestClient) {
 
   expect listed<ShownWaiver>(client, "/waivers") == model.waivers.keys().sorted().map(((a, b)) => {
     ShownWaiver { moorings: [a, b], clearance: model.waivers[(a, b)] }
+  })
+
+  expect listed<ShownLedge>(client, "/ledges") == model.ledges.keys().sorted().map(number => {
+    Ledge { name, depth, outline } = model.ledges[number]
+    threatened = moorings.filter(shown => shown.hazards.ledges.any(found => found.ledge == number))
+    ShownLedge { number, name, depth, outline, threatens: threatened.map(shown => shown.number) }
   })
 
   for number in numbers {
@@ -167,11 +189,28 @@ fn Run.set_figure(edit self) {
     == @model.set_figures(figures)
 }
 
+// Its corners are about as far from that mooring as the usual boats allow.
+fn Run.chart_ledge(edit self, number: Int, mooring: Int) {
+  (center, side) = (@anchor_near(mooring), @pick<Feet>([-78, -71, 72.5]))
+  var outline = List<Anchor>()
+  for _ in 0..@pick([1, 2, 4]) {
+    north = @pick<Feet>([side, side, side, -side])
+    outline.push(Anchor {
+      east: center.east + @pick<Feet>([-75, 0, 75]),
+      north: center.north + north,
+    })
+  }
+
+  ledge = Ledge { name: "Hen", depth: @pick<Feet>([-2, 4.5, 5, 20]), outline }
+  expect @hal.put("/ledges/{number}", json.encode(ledge)).status()
+    == @model.chart_ledge(number, ledge)
+}
+
 fn Run.step(edit self) {
   (number, other) = (@pick([1, 2, 3]), @pick([1, 2, 3]))
   if not @model.berths.has(number) { return @add(number) }
   (path, waiver_path) = ("/moorings/{number}", "/waivers/{number}/{other}")
-  match @rng.below(25) {
+  match @rng.below(29) {
     0..=7 => @propose(number)
     8..=10 => @accept(number)
     11..=13 => {
@@ -198,6 +237,8 @@ fn Run.step(edit self) {
       expect @diver.post("{path}/surveys", json.object().put("anchor", anchor).finish()).status()
         == @model.survey(number, anchor)
     }
+    24 | 25 => @chart_ledge(other, mooring: number)
+    26 | 27 => expect @hal.delete("/ledges/{other}").status() == @model.remove_ledge(other)
     else => {
       kill()
       start([])
@@ -223,7 +264,7 @@ test "the server agrees with a plain model of the chart" (seed: sim.Seed) {
       run.propose(number)
     }
 
-    for _ in 0..80 {
+    for _ in 0..95 {
       run.step()
       expect_agreement(run.model, run.diver)
     }

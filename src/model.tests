@@ -19,6 +19,9 @@ pub data Changes is Json {
 pub data Anchor is Json { east: Feet, north: Feet }
 pub data Figures is Json { tide_range: Feet, swing_clearance: Feet, keel_clearance: Feet }
 
+pub data Ledge is Json { name: Text, depth: Feet, outline: List<Anchor> }
+pub data Threat is Json { ledge: Int, gap: Feet, under_keel: Feet }
+
 pub data Berth {
   anchor: Anchor,
   depth: Feet,
@@ -32,6 +35,7 @@ pub data Model {
   figures: Figures,
   berths: Map<Int, Berth> = Map(),
   waivers: Map<(Int, Int), Feet> = Map(),
+  ledges: Map<Int, Ledge> = Map(),
 }
 
 fn square(length: Feet) -> F64 { F64(length.units * length.units) }
@@ -112,6 +116,21 @@ pub fn Model.is_short(self, berth: Berth) -> Bool {
   berth.boat is some(boat) and boat.chain < berth.depth + @figures.tide_range
 }
 
+pub fn Model.threats(self, number: Int) -> List<Threat> {
+  berth = @berths[number]
+  boat = berth.boat else return []
+  @ledges.keys()
+    .sorted()
+    .map(ledge => Threat {
+      ledge,
+      gap: distance_to_ledge(berth.anchor, @ledges[ledge].outline) - radius(boat, berth.depth),
+      under_keel: @ledges[ledge].depth - boat.draft,
+    })
+    .filter(
+      near => near.gap < @figures.swing_clearance and near.under_keel < @figures.keel_clearance
+    )
+}
+
 fn Model.fits_within(self, before: Model, number: Int) -> Bool {
   (some(was), some(now)) = (before.radii(number), @radii(number)) else return false
   now.0 <= was.0 and now.1 <= was.1
@@ -143,7 +162,9 @@ fn Model.try_changes(edit self, number: Int, changes: Changes, offer: (List<Int>
     return false
   }
 
-  if not after.fits_within(self, number) {
+  has_grown = not after.fits_within(self, number)
+  if (has_grown or is_deeper) and not after.threats(number).is_empty() { return false }
+  if has_grown {
     for other in after.crowded_by(number) {
       (neighbors, clearance) = offer else return false
       if not neighbors.has(other) or after.grant(number, other, clearance) != 200 { return false }
@@ -236,4 +257,13 @@ pub fn Model.grant(edit self, a: Int, b: Int, clearance: Feet) -> Int {
 
 pub fn Model.revoke(edit self, a: Int, b: Int) -> Int {
   if @waivers.swap_remove((min(a, b), max(a, b))) is none { 404 } else { 204 }
+}
+
+pub fn Model.chart_ledge(edit self, number: Int, ledge: Ledge) -> Int {
+  @ledges[number] = ledge
+  200
+}
+
+pub fn Model.remove_ledge(edit self, number: Int) -> Int {
+  if @ledges.swap_remove(number) is none { 404 } else { 204 }
 }
