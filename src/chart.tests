@@ -3,7 +3,7 @@
 // harbormaster, who has the right to every field.
 import server/saved_state
 import ./access { Role }
-import ./feet { BoatLength, Clearance, Coordinate }
+import ./feet { BoatLength, Clearance, Coordinate, LedgeDepth }
 import ./state { State }
 
 // In 30 feet of water, its circle's radius is 60 feet at low water and 50 at high.
@@ -44,6 +44,7 @@ fn rule_broken_by_boat(chart: Chart, number: Number, boat: Boat) -> Text? {
 
 const crowding_rule = "no boat is given a circle that crowds a neighbor without a waiver"
 const riding_rule = "no boat is given a draft that's too deep, or a chain that's too short"
+const ledge_rule = "no boat is given a circle or a draft that a ledge threatens"
 const lapsing_rule = "a waiver lapses when either boat grows or goes"
 const apart_rule = "an edit of one person's fields leaves the others' as they were"
 
@@ -96,6 +97,38 @@ test "a boat that's too deep and on too short a chain may be eased, but not made
   expect rule_broken_by_boat(chart, 1, Boat { ..tern, draft: 3.9, chain: 50.1 }) is none
   expect rule_broken_by_boat(chart, 1, Boat { ..tern, draft: 4.1 }) == riding_rule
   expect rule_broken_by_boat(chart, 1, Boat { ..tern, chain: 49.9 }) == riding_rule
+}
+
+// There's a rock this far from mooring 2's anchor.
+fn beside_rock(distance: Coordinate, depth: LedgeDepth) -> Chart {
+  var chart = neighbors(gap: 100)
+  rock = Position { east: 220, north: distance }
+  chart.set_ledge(1, Ledge { name: "Hen", depth, outline: [rock] })
+  chart
+}
+
+test "a circle may grow as far as the clearance from a ledge, and no farther" {
+  chart = beside_rock(distance: 75, depth: 4.9)
+  expect rule_broken_by_boat(chart, 2, Boat { ..tern, length: 25 }) is none
+  expect rule_broken_by_boat(chart, 2, Boat { ..tern, length: 25.1 }) == ledge_rule
+}
+
+test "a boat that swings over a ledge needs the keel clearance there" {
+  chart = beside_rock(distance: 30, depth: 6)
+  expect rule_broken_by_boat(chart, 2, Boat { ..tern, length: 30, draft: 5 }) is none
+  expect rule_broken_by_boat(chart, 2, Boat { ..tern, draft: 5.1 }) == ledge_rule
+}
+
+test "a threatened boat may be eased, but may not grow at either tide, deepen or be put back" {
+  var chart = beside_rock(distance: 30, depth: 0)
+  expect rule_broken_by_boat(chart, 2, Boat { ..tern, name: "Loon" }) is none
+  expect rule_broken_by_boat(chart, 2, Boat { ..tern, chain: 49, draft: 3.9 }) is none
+  expect rule_broken_by_boat(chart, 2, Boat { ..tern, chain: 49, draft: 4.1 }) == ledge_rule
+  expect rule_broken_by_boat(chart, 2, Boat { ..tern, chain: 40, length: 34 }) == ledge_rule
+  expect rule_broken_by_boat(chart, 2, Boat { ..tern, chain: 60, length: 8 }) == ledge_rule
+
+  chart.remove_boat(2)
+  expect rule_broken_by_boat(chart, 2, tern) == ledge_rule
 }
 
 fn waived_neighbors(gap: Coordinate) -> Chart {

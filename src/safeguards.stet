@@ -4,6 +4,7 @@
 import ./chart { Chart }
 import ./harbor { Harbor }
 import ./mooring { Boat, Mooring, Number, Pair }
+import ./outline
 import ./promises
 import ./swing { Circle, Radius, radius }
 
@@ -57,6 +58,30 @@ pub fn boats_ride_no_worse(before: Chart, after: Chart) -> Bool {
     (draft + keel_clearance <= depth or (was?.boat is some(old_boat) and draft <= old_boat.draft))
       and (chain >= depth + tide_range or (was?.boat is some(old_boat) and chain >= old_boat.chain))
   })
+}
+
+// Rule 9. As in rule 1, the boat and the one that it replaced are compared in today's water.
+pub fn larger_boats_keep_off_ledges(before: Chart, after: Chart) -> Bool {
+  after.moorings.all_changes(before.moorings, (_, was, now) => {
+    mooring = now else return true
+    boat = mooring.boat else return true
+    (was?.boat is some(old_boat)
+        and boat.draft <= old_boat.draft
+        and swings_no_wider(boat, old_boat, mooring, after.harbor))
+      or keeps_off_ledges(after, mooring, boat)
+  })
+}
+
+fn keeps_off_ledges(chart: Chart, mooring: Mooring, boat: Boat) -> Bool {
+  Harbor { swing_clearance, keel_clearance, .. } = chart.harbor
+  needed = radius(boat.chain, boat.length, mooring.depth) + swing_clearance
+  for row in chart.ledges.all() {
+    ledge = row.value()
+    if boat.draft + keel_clearance <= ledge.depth { continue }
+    if outline.distance(ledge.outline, mooring.anchor) < needed { return false }
+  }
+
+  true
 }
 
 // Rule 4: nobody, not even the harbormaster, overrides a measured position but by another.

@@ -34,6 +34,12 @@ pub State is saved_state.Stored {
     )
     proved require kept_afloat
 
+    kept_off_ledges = tx.keeps_rule(
+      "no boat is given a circle or a draft that a ledge threatens",
+      safeguards.larger_boats_keep_off_ledges(before.chart, after.chart),
+    )
+    proved require kept_off_ledges
+
     kept_lapsing = tx.keeps_rule(
       "a waiver lapses when either boat grows or goes",
       safeguards.outgrown_waivers_have_lapsed(
