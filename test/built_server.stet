@@ -34,6 +34,16 @@ pub fn call(api: web.Client, method: Str, path: Url, body: Str = "") -> json.Doc
   json.parse(api.request(path, web.Request { method, body: sent, max_body: 64 << 20 }).body)
 }
 
+pub fn count_items(api: web.Client, path: Url) -> Int {
+  call(api, "GET", path).at("items").items().count()
+}
+
+pub fn step<E>(name: Str, holds: fn() -> Bool fails E) {
+  began = Clock.monotonic()
+  if not holds() { panic("wrong answer: {name}") }
+  Console.print("{name}: {(Clock.monotonic() - began).ms()} ms")
+}
+
 // Joins or logs in. Returns the member's id, and a client that calls as them.
 pub fn enter(path: Url, name: Str) -> (Text, web.Client) {
   url = settings.url("URL") else panic("URL isn't set")

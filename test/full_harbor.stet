@@ -4,20 +4,10 @@ import exec
 import json
 import tasks
 import web
-import ./built_server { call, enter, moor, password, start, stop }
+import ./built_server { call, count_items, enter, moor, password, start, step, stop }
 
 const moorings = 3_000
 const waivers = 10_000
-
-fn count_items(api: web.Client, path: Url) -> Int {
-  call(api, "GET", path).at("items").items().count()
-}
-
-fn step<E>(name: Str, holds: fn() -> Bool fails E) {
-  began = Clock.monotonic()
-  if not holds() { panic("wrong answer: {name}") }
-  Console.print("{name}: {(Clock.monotonic() - began).ms()} ms")
-}
 
 fn waive(api: web.Client, index: Int) -> Bool {
   path: Url = "/waivers/{1 + index % 100}/{101 + index / 100}"
