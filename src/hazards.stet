@@ -31,6 +31,16 @@ pub fn Hazards.is_empty(self) -> Bool {
 pub fn find(plot: Plot, number: Number, mooring: Mooring) -> Hazards {
   claim result.is_empty() == promises.is_safe(plot.chart, number, mooring)
   claim promises.has_true_figures(plot.chart, number, mooring, result)
+  claim result.crowding.is_empty() == every neighbor: Number {
+    not promises.would_crowd(plot.chart, number, mooring, neighbor)
+  }
+
+  claim result.ledges.is_empty()
+    == every ledge: Number { not promises.is_threatened(plot.chart, mooring, ledge) }
+  claim every ledge: Number {
+    result.ledges.any(found => found.ledge == ledge)
+      == promises.is_threatened(plot.chart, mooring, ledge)
+  }
 
   Hazards {
     crowding: crowding(plot, number, mooring),
@@ -105,6 +115,17 @@ fn short_chain(harbor: Harbor, mooring: Mooring) -> ShortChain? {
 
 // The ledges that the boat could swing onto, or too near, at low water.
 fn threats(plot: Plot, mooring: Mooring) -> List<Threat> {
+  claim every found in result {
+    promises.is_threatened(plot.chart, mooring, found.ledge)
+      and promises.is_true_threat(plot.chart, mooring, found)
+  }
+
+  claim every ledge: Number {
+    if promises.is_threatened(plot.chart, mooring, ledge) {
+      result.any(found => found.ledge == ledge)
+    }
+  }
+
   (some(circle), some(boat)) = (mooring.circle(), mooring.boat) else return []
   plot.ledges.filter_map(
     near => near.ledge.threat(near.number, plot.chart.harbor, circle, boat.draft)
@@ -113,6 +134,14 @@ fn threats(plot: Plot, mooring: Mooring) -> List<Threat> {
 
 // The moorings whose boats the ledge threatens.
 pub fn threatened_by(plot: Plot, number: Number, ledge: Ledge) -> List<Number> {
+  proved require plot.chart.ledges.row(number) == ledge
+
+  claim every boat: Number {
+    result.has(boat)
+      == (plot.chart.moorings.row(boat) is some(mooring)
+        and promises.is_threatened(plot.chart, mooring, number))
+  }
+
   plot.circles
     .filter(boat => ledge.threat(number, plot.chart.harbor, boat.circle, boat.draft) is not none)
     .map(boat => boat.number)

@@ -19,6 +19,13 @@ pub type Plot {
   claim every number: Number {
     if circle_at(@chart, number) is not none { @circles.any(plotted => plotted.number == number) }
   }
+  claim every plotted in @circles {
+    @chart.moorings.row(plotted.number)?.boat?.draft == plotted.draft
+  }
+  claim every plotted in @ledges { @chart.ledges.row(plotted.number) == plotted.ledge }
+  claim every number: Number {
+    if @chart.ledges.row(number) is not none { @ledges.any(plotted => plotted.number == number) }
+  }
 
 spec fn circle_at(chart: Chart, number: Number) -> Circle? { chart.moorings.row(number)?.circle() }
 

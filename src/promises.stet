@@ -4,8 +4,9 @@ import ./chart { Chart }
 import ./feet { Chain, Feet }
 import ./harbor { Harbor }
 import ./hazards { Hazards }
-import ./ledge { Ledge }
+import ./ledge { Ledge, Threat }
 import ./mooring { Boat, BoatChanges, Mooring, Number, Pair, Proposal, Waiver }
+import ./outline
 import ./review { WaiverOffer }
 import ./swing
 
@@ -70,10 +71,25 @@ pub spec fn is_too_short(harbor: Harbor, mooring: Mooring) -> Bool {
   mooring.boat is some(boat) and boat.chain < mooring.depth + harbor.tide_range
 }
 
+// The open water between a boat's circle at low water and the ledge.
+pub spec fn ledge_gap(mooring: Mooring, boat: Boat, ledge: Ledge) -> Feet {
+  outline.distance(ledge.outline, mooring.anchor)
+    - swing.radius(boat.chain, boat.length, mooring.depth)
+}
+
+// Whether the ledge with this number threatens the boat on a mooring with these fields.
+pub spec fn is_threatened(chart: Chart, mooring: Mooring, ledge: Number) -> Bool {
+  mooring.boat is some(boat)
+    and chart.ledges.row(ledge) is some(charted)
+    and ledge_gap(mooring, boat, charted) < chart.harbor.swing_clearance
+    and boat.draft + chart.harbor.keel_clearance > charted.depth
+}
+
 pub spec fn is_safe(chart: Chart, number: Number, mooring: Mooring) -> Bool {
   not is_too_shallow(chart.harbor, mooring)
     and not is_too_short(chart.harbor, mooring)
     and every neighbor: Number { not would_crowd(chart, number, mooring, neighbor) }
+    and every ledge: Number { not is_threatened(chart, mooring, ledge) }
 }
 
 // Each hazard that's shown has the right figures, for a mooring with these fields.
@@ -97,6 +113,14 @@ pub spec fn has_true_figures(
         and found.chain == boat.chain
         and found.needed == mooring.depth + chart.harbor.tide_range
     })
+    and every found in shown.ledges { is_true_threat(chart, mooring, found) }
+}
+
+pub spec fn is_true_threat(chart: Chart, mooring: Mooring, shown: Threat) -> Bool {
+  mooring.boat is some(boat)
+    and chart.ledges.row(shown.ledge) is some(charted)
+    and shown.gap == ledge_gap(mooring, boat, charted)
+    and shown.under_keel + boat.draft == charted.depth
 }
 
 // A waiver can only lower the harbor's clearance.
@@ -109,7 +133,7 @@ pub spec fn needed_gap(chart: Chart, number: Number, mooring: Mooring, neighbor:
   }
 }
 
-// The boat would be accepted on this chain, and has neither hazard that a chain can cause.
+// The boat would be accepted on this chain, and has no hazard that a chain can cause.
 pub spec fn is_workable(
   chart: Chart,
   number: Number,
@@ -121,6 +145,7 @@ pub spec fn is_workable(
   is_acceptable(chart, number, Boat { ..boat, chain }, none)
     and not is_too_short(chart.harbor, proposed)
     and every neighbor: Number { not would_crowd(chart, number, proposed, neighbor) }
+    and every ledge: Number { not is_threatened(chart, proposed, ledge) }
 }
 
 // The answer works, and no longer chain does. If it's none, no chain does.
@@ -151,6 +176,25 @@ pub spec fn is_crowded(chart: Chart, a: Number, b: Number) -> Bool {
 pub spec fn does_no_harm(before: Chart, after: Chart) -> Bool {
   (every a: Number, b: Number { crowds_no_worse(before, after, a, b) })
     and every number: Number { rides_no_worse(before, after, number) }
+    and every number: Number, ledge: Number { is_threatened_no_worse(before, after, number, ledge) }
+}
+
+// If the ledge threatens that boat, it did so before, and the boat is no nearer or deeper.
+pub spec fn is_threatened_no_worse(
+  before: Chart,
+  after: Chart,
+  number: Number,
+  ledge: Number,
+) -> Bool {
+  now = after.moorings.row(number) else return true
+  if not is_threatened(after, now, ledge) { return true }
+  was = before.moorings.row(number) else return false
+  (some(old_boat), some(boat)) = (was.boat, now.boat) else return false
+  (some(old_ledge), some(charted)) =
+    (before.ledges.row(ledge), after.ledges.row(ledge)) else return false
+  is_threatened(before, was, ledge)
+    and ledge_gap(now, boat, charted) >= ledge_gap(was, old_boat, old_ledge)
+    and charted.depth - boat.draft >= old_ledge.depth - old_boat.draft
 }
 
 pub spec fn crowds_no_worse(before: Chart, after: Chart, a: Number, b: Number) -> Bool {
@@ -251,6 +295,7 @@ pub spec fn is_acceptable(chart: Chart, number: Number, boat: Boat, offer: Waive
   proposed = Mooring { ..was, boat }
   would_ground_no_worse(chart.harbor, was, boat)
     and would_reach_no_worse(chart.harbor, was, boat)
+    and (every ledge: Number { not is_held_by_ledge(chart, number, was, boat, ledge) })
     and every neighbor: Number {
       if needs_waiver(chart, number, proposed, neighbor) {
         offer is some(terms)
@@ -271,6 +316,21 @@ pub spec fn would_reach_no_worse(harbor: Harbor, was: Mooring, boat: Boat) -> Bo
   if is_too_short(harbor, Mooring { ..was, boat }) {
     was.boat is some(old_boat) and boat.chain >= old_boat.chain
   }
+}
+
+// The ledge would threaten the boat, which is new, is deeper, or has grown at either tide.
+pub spec fn is_held_by_ledge(
+  chart: Chart,
+  number: Number,
+  was: Mooring,
+  boat: Boat,
+  ledge: Number,
+) -> Bool {
+  proposed = Mooring { ..was, boat }
+  is_threatened(chart, proposed, ledge)
+    and not (fits_old_circles(chart, number, chart.harbor, proposed)
+      and was.boat is some(old_boat)
+      and boat.draft <= old_boat.draft)
 }
 
 pub spec fn needs_waiver(
@@ -389,6 +449,14 @@ pub spec fn only_measurements_bring_harm(before: Chart, after: Chart) -> Bool {
     }
 }
 
+// Rule 9, of any change at all. Only a boat that it leaves as it was can be the worse for a ledge.
+pub spec fn changed_boats_keep_off_ledges(before: Chart, after: Chart) -> Bool {
+  every number: Number, ledge: Number {
+    after.moorings.row(number)?.boat == before.moorings.row(number)?.boat
+      or is_threatened_no_worse(before, after, number, ledge)
+  }
+}
+
 // The same boat is there, but its anchor or its depth has been corrected.
 spec fn is_remeasured(before: Chart, after: Chart, number: Number) -> Bool {
   before.moorings.row(number) is some(was)
@@ -431,6 +499,31 @@ pub proof fn no_change_runs_a_boat_aground(before: Chart, after: Chart, number: 
       and boat.draft >= now.depth {
     before.moorings.row(number)?.boat is some(was) and was.draft >= boat.draft
   }
+}
+
+// The harm, whatever the clearances are: a boat that couldn't strike a ledge comes to.
+pub proof fn no_change_puts_a_boat_on_a_ledge(
+  before: Chart,
+  after: Chart,
+  number: Number,
+  ledge: Number,
+) {
+  require changed_boats_keep_off_ledges(before, after)
+
+  claim if could_strike(after, number, ledge) {
+    could_strike(before, number, ledge)
+      or after.moorings.row(number)?.boat == before.moorings.row(number)?.boat
+  }
+}
+
+// At low water the boat reaches the ledge, and draws all the water that's over it.
+spec fn could_strike(chart: Chart, number: Number, ledge: Number) -> Bool {
+  chart.moorings.row(number) is some(mooring)
+    and mooring.boat is some(boat)
+    and chart.ledges.row(ledge) is some(charted)
+    and outline.distance(charted.outline, mooring.anchor)
+      <= swing.radius(boat.chain, boat.length, mooring.depth)
+    and boat.draft >= charted.depth
 }
 
 // Nor can `is_acceptable` be too lax.

@@ -18,6 +18,7 @@ pub fn objections(plot: Plot, number: Number, current: Mooring, boat: Boat) -> H
   claim (result.short_chain is none)
     == promises.would_reach_no_worse(plot.chart.harbor, current, boat)
   claim promises.has_true_figures(plot.chart, number, Mooring { ..current, boat }, result)
+  claim result.is_empty() == promises.is_acceptable(plot.chart, number, boat, none)
   claim every objection in result.crowding {
     promises.needs_waiver(plot.chart, number, Mooring { ..current, boat }, objection.neighbor)
   }
@@ -25,6 +26,16 @@ pub fn objections(plot: Plot, number: Number, current: Mooring, boat: Boat) -> H
   claim every neighbor: Number {
     if promises.needs_waiver(plot.chart, number, Mooring { ..current, boat }, neighbor) {
       result.crowding.any(objection => objection.neighbor == neighbor)
+    }
+  }
+
+  claim every objection in result.ledges {
+    promises.is_held_by_ledge(plot.chart, number, current, boat, objection.ledge)
+  }
+
+  claim every ledge: Number {
+    if promises.is_held_by_ledge(plot.chart, number, current, boat, ledge) {
+      result.ledges.any(objection => objection.ledge == ledge)
     }
   }
 
@@ -89,6 +100,23 @@ fn works(plot: Plot, number: Number, current: Mooring, boat: Boat, chain: Chain)
   claim result == promises.is_workable(plot.chart, number, current, boat, chain)
 
   found = hazards.find(plot, number, Mooring { ..current, boat: Boat { ..boat, chain } })
+  prove if found.ledges.first() is some(threat) {
+    promises.is_threatened(
+      plot.chart,
+      Mooring { ..current, boat: Boat { ..boat, chain } },
+      threat.ledge,
+    )
+  }
+
+  prove if found.crowding.first() is some(crowded) {
+    promises.would_crowd(
+      plot.chart,
+      number,
+      Mooring { ..current, boat: Boat { ..boat, chain } },
+      crowded.neighbor,
+    )
+  }
+
   found.crowding.is_empty() and found.ledges.is_empty() and found.short_chain is none
 }
 

@@ -73,12 +73,18 @@ pub fn larger_boats_keep_off_ledges(before: Chart, after: Chart) -> Bool {
 }
 
 fn keeps_off_ledges(chart: Chart, mooring: Mooring, boat: Boat) -> Bool {
+  claim result == every ledge: Number {
+    not promises.is_threatened(chart, Mooring { ..mooring, boat }, ledge)
+  }
+
   Harbor { swing_clearance, keel_clearance, .. } = chart.harbor
   needed = radius(boat.chain, boat.length, mooring.depth) + swing_clearance
   for row in chart.ledges.all() {
     ledge = row.value()
     if boat.draft + keel_clearance <= ledge.depth { continue }
-    if outline.distance(ledge.outline, mooring.anchor) < needed { return false }
+    if outline.distance(ledge.outline, mooring.anchor) >= needed { continue }
+    prove promises.is_threatened(chart, Mooring { ..mooring, boat }, row.key())
+    return false
   }
 
   true

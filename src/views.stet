@@ -54,6 +54,13 @@ pub fn mooring(plot: Plot, number: Number) -> MooringView {
         == radius(boat.chain, boat.length, charted.depth + plot.chart.harbor.tide_range)
   }
 
+  claim if plot.chart.moorings.row(number) is some(charted) {
+    succeeds and every ledge: Number {
+      result.hazards.ledges.any(found => found.ledge == ledge)
+        == promises.is_threatened(plot.chart, charted, ledge)
+    }
+  }
+
   row = plot.chart.mooring(number)
   MooringView {
     number,
@@ -104,6 +111,10 @@ pub fn proposal(plot: Plot, number: Number) -> ProposalView {
           neighbor,
         )
       }
+      and every ledge: Number {
+        result.hazards.ledges.any(found => found.ledge == ledge)
+          == promises.is_held_by_ledge(plot.chart, number, charted, proposed, ledge)
+      }
   }
 
   Proposal { id, changes, proposed_at } = error.found(plot.chart.held.get(number))
@@ -128,6 +139,14 @@ pub data LedgeView is Json {
 
 // Fails with 404 if there's no such ledge.
 pub fn ledge(plot: Plot, number: Number) -> LedgeView {
+  claim if plot.chart.ledges.has(number) {
+    succeeds and every boat: Number {
+      result.threatens.has(boat)
+        == (plot.chart.moorings.row(boat) is some(charted)
+          and promises.is_threatened(plot.chart, charted, number))
+    }
+  }
+
   row = plot.chart.ledge(number)
   threatens = hazards.threatened_by(plot, number, row)
   LedgeView { number, name: row.name, depth: row.depth, outline: row.outline, threatens }
