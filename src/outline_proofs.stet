@@ -38,48 +38,12 @@ proof fn the_nearest_side_decides(outline: Outline, spot: Position, least: Int, 
       root * root,
     )
   }
-
-  prove every side in 0..outline.size {
-    if squared_distance_of(outline, side, spot) < (root + 1) * (root + 1) {
-      any point: Along {
-        is_within(
-          offset(spot, corner_before(outline, side)),
-          offset(spot, outline[side]),
-          point,
-          (root + 1) * (root + 1),
-        )
-      }
-    }
-  } by {
-    compare_reach(
-      offset(spot, corner_before(outline, side)),
-      offset(spot, outline[side]),
-      squared_distance_of(outline, side, spot),
-      (root + 1) * (root + 1),
-    )
-  }
 }
 
 proof fn compare_reach(from: Offset, to: Offset, square: Int, squared_reach: Int) {
   require is_least_square(from, to, square)
 
   claim (square < squared_reach) == any point: Along { is_within(from, to, point, squared_reach) }
-
-  prove every point: Along {
-    (if squared_reach <= square and is_within(from, to, point, squared_reach) {
-      is_within(from, to, point, square)
-    })
-      and if square < squared_reach and is_within(from, to, point, square + 1) {
-        is_within(from, to, point, squared_reach)
-      }
-  } by {
-    more_reach(from, to, point, squared_reach, square)
-    more_reach(from, to, point, square + 1, squared_reach)
-  }
-}
-
-proof fn more_reach(from: Offset, to: Offset, point: Along, less: Int, more: Int) {
-  claim if less <= more and is_within(from, to, point, less) { is_within(from, to, point, more) }
 }
 
 // The squared distance to the point, times the square of its parts, is a sum of the ends' products.
@@ -106,18 +70,9 @@ proof fn blend_is_at_least(start: Int, shared: Int, end: Int, point: Along, leas
     blend(start, shared, end, point)
       >= least * (point.behind + point.ahead) * (point.behind + point.ahead)
   }
-
-  if point.behind >= 0
-      and point.ahead >= 0
-      and start >= least
-      and shared >= least
-      and end >= least {
-    prove point.ahead * point.ahead * (start - least) >= 0
-    prove point.ahead * point.behind * (shared - least) >= 0
-    prove point.behind * point.behind * (end - least) >= 0
-  }
 }
 
+// If the spot isn't abreast of the side, no point of it is nearer than its nearer end.
 proof fn an_end_is_nearest(from: Offset, to: Offset) {
   claim if from.dot(to) >= from.dot(from) { is_least_square(from, to, from.dot(from)) }
   claim if from.dot(to) >= to.dot(to) {
@@ -142,6 +97,7 @@ proof fn an_end_is_nearest(from: Offset, to: Offset) {
   }
 }
 
+// If the spot is abreast of the side, the nearest point is the foot of the triangle's height.
 proof fn the_height_is_nearest(from: Offset, to: Offset) {
   require from.dot(to) < from.dot(from), from.dot(to) < to.dot(to)
 
@@ -151,13 +107,12 @@ proof fn the_height_is_nearest(from: Offset, to: Offset) {
   spec height = from.cross(to) * from.cross(to) / (start + end - 2 * shared)
   claim 0 <= height <= start and is_least_square(from, to, height)
 
+  // So twice the area follows from the ends' products alone.
   prove from.cross(to) * from.cross(to) == start * end - shared * shared
   spec foot = Along { behind: start - shared, ahead: end - shared }
   height_in_products(start, shared, end, height, foot)
   in_products(from, to, foot, height + 1)
-  prove is_within(from, to, foot, height + 1)
   prove every point: Along { not is_within(from, to, point, height) } by {
-    in_products(from, to, point, height)
     height_in_products(start, shared, end, height, point)
   }
 }
@@ -178,7 +133,8 @@ proof fn height_in_products(start: Int, shared: Int, end: Int, height: Int, poin
   spec off = point.ahead * (start - shared) - point.behind * (end - shared)
   prove height * base <= area < (height + 1) * base
   prove area + (start - shared) * (start - shared) == start * base
-  prove height * base <= start * base
+
+  // By Pythagoras, a point is as far as the height, and more for being `off` the height's foot.
   prove blend(start, shared, end, point) * base == area * parts * parts + off * off
   divide_by_base(blend(start, shared, end, point), base, area, height, parts, off)
   if point.behind == start - shared and point.ahead == end - shared {
@@ -193,14 +149,4 @@ proof fn divide_by_base(value: Int, base: Int, area: Int, height: Int, parts: In
   require value * base == area * parts * parts + off * off, height * base <= area
 
   claim value >= height * parts * parts
-
-  times_a_square(area - height * base, parts)
-  times_a_square(1, off)
-  prove (value - height * parts * parts) * base >= 0
-}
-
-proof fn times_a_square(factor: Int, root: Int) {
-  require factor >= 0
-
-  claim factor * root * root >= 0
 }

@@ -100,22 +100,6 @@ fn works(plot: Plot, number: Number, current: Mooring, boat: Boat, chain: Chain)
   claim result == promises.is_workable(plot.chart, number, current, boat, chain)
 
   found = hazards.find(plot, number, Mooring { ..current, boat: Boat { ..boat, chain } })
-  prove if found.ledges.first() is some(threat) {
-    promises.is_threatened(
-      plot.chart,
-      Mooring { ..current, boat: Boat { ..boat, chain } },
-      threat.ledge,
-    )
-  }
-
-  prove if found.crowding.first() is some(crowded) {
-    promises.would_crowd(
-      plot.chart,
-      number,
-      Mooring { ..current, boat: Boat { ..boat, chain } },
-      crowded.neighbor,
-    )
-  }
 
   found.crowding.is_empty() and found.ledges.is_empty() and found.short_chain is none
 }
