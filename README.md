@@ -3,7 +3,7 @@
 An HTTP service for a shared mooring chart. Owners update their boats and gear, divers correct
 anchor positions, and the harbormaster edits depths and clearances. The service merges those edits,
 works out each boat's swing circle at high and low water, and holds a proposal that would crowd a
-neighbor, touch bottom or leave the chain too short. NOTES.md has the finer rules.
+neighbor, touch bottom, swing onto a ledge or leave the chain too short. NOTES.md has the finer rules.
 
 A circle's radius is `√(chain² − depth²) + boat length`, rounded up. Every measurement is in feet, to
 a tenth. Depths are at low water, and positions are east and north of a point that the harbor picks.
@@ -32,6 +32,26 @@ and `DATA` change those. In another shell:
     # Recorded, though the circles then overlap by 20 feet.
     call POST /moorings/2/surveys '{"anchor":{"east":100,"north":0}}'
     call GET /hazards
+
+## Charting a ledge
+The harbormaster gives its outline, and the least water over it at low tide. A negative depth dries.
+
+    call PUT /ledges/1 '{"name":"The Hen","depth":3,"outline":[{"east":-100,"north":-50},
+      {"east":-140,"north":-50},{"east":-140,"north":50},{"east":-100,"north":50}]}'
+
+    # Held for mooring 2 and for the Hen, with a gap of -4.9 and an under_keel of -1.
+    call PATCH /moorings/1/boat '{"chain":90}'
+
+    # A rock that dries. It's recorded, though it threatens mooring 1.
+    call PUT /ledges/2 '{"name":"The Chick","depth":-2,"outline":[{"east":-30,"north":40}]}'
+
+An outline is 1 to 30 positions, joined in order and the last to the first, so one is a rock and two
+are a bar. The ledge is that line and all inside it.
+
+A boat's `gap` is the distance from its anchor to the ledge's nearest point, rounded down, less its
+low-water radius. Its `under_keel` is the ledge's depth less its draft. A ledge threatens a boat when
+the gap is less than the swing clearance and `under_keel` is less than the keel clearance, so a skiff
+may swing over one that a deeper boat must keep off. Every `hazards` lists those under `ledges`.
 
 ## Taking back an account
 Any member can change their own password:
@@ -81,10 +101,12 @@ A diver may also own a mooring, and the harbormaster may do everything.
 | `GET /moorings/:number/surveys` | members | Newest first |
 | `GET /waivers` | members | |
 | `PUT`, `DELETE /waivers/:number/:neighbor` | harbormaster | `clearance`, which has to be less than the harbor's, and replaces it for that pair while it's the smaller |
+| `GET /ledges`, `/ledges/:number` | members | Each has the moorings that it `threatens` |
+| `PUT`, `DELETE /ledges/:number` | harbormaster | `name`, `depth`, `outline`. Adds a ledge, or replaces it whole |
 
 A list returns `items` and `next`. Pass `next` as `?from=` for the following page, and `limit` for up
-to 100 items. A chart holds 3,000 moorings and 10,000 waivers, and src/feet.stet has each
-measurement's range.
+to 100 items. A chart holds 3,000 moorings, 10,000 waivers and 200 ledges, and src/feet.stet has
+each measurement's range.
 
 ## What's proved
 src/promises.stet has the terms that the claims use.
@@ -100,10 +122,14 @@ All but the last two are also checked before each change is saved.
 - A waiver that's added, or given a new clearance, is for less room than the harbor then asks.
 - Nobody edits a field that isn't theirs. Even the harbormaster changes only one of a mooring's boat,
   its anchor, or its depth and owner at a time, and can't remove a mooring from under a boat.
+  Only the harbormaster charts, replaces or removes a ledge.
 - An anchor is moved only by a survey. A survey is charted under its diver's name, and is never
   altered, or removed while its mooring is there.
+- No change to a boat brings it under threat from a ledge, or leaves it nearer to or deeper over one
+  that threatens it, whatever is waived. A ledge, a survey, a depth or a clearance may still reveal
+  a threat.
 - Only a corrected position or depth brings two circles to touch, and only a corrected depth puts a
-  keel on the bottom.
+  keel on the bottom at its own mooring.
 - No waiver is left without its two boats, and every held proposal describes a whole boat on a
   mooring that's there.
 
@@ -112,26 +138,33 @@ All but the last two are also checked before each change is saved.
 - It sets what it was given, and leaves the rest of that mooring's fields. It leaves every other
   mooring's fields, held proposal and surveys. A waiver ends only if it's revoked, replaced or
   outgrown, or one of its boats goes.
+- Charting or removing a ledge changes that ledge and nothing else, and no other edit changes one.
 - A proposal is held exactly when it crowds a neighbor and grows at either tide, is too near the
-  bottom and gets deeper, or has too short a chain and shortens it. A new boat is held for any
-  hazard. One that's held is saved, and changes nothing else.
+  bottom and gets deeper, has too short a chain and shortens it, or would be threatened by a ledge
+  and grows or gets deeper. A new boat is held for any hazard. One that's held is saved, and changes
+  nothing else.
 - An accepted change ends the mooring's held proposal exactly when they set any of the same fields.
   So accepting one that's left can't undo that change.
 - The harbormaster's acceptance goes through exactly when it names the held proposal, and its waiver
-  covers whatever still holds that. It charts the boat that was proposed, and grants waivers only
-  for the neighbors that need one.
-- An accepted proposal adds no crowding, grounding or short chain, and makes none worse. So two
-  proposals are never both accepted if they clash, and no waiver lets one bring two circles to touch.
+  covers whatever still holds that, which can only be crowding. It charts the boat that was
+  proposed, and grants waivers only for the neighbors that need one.
+- An accepted proposal adds no crowding, grounding, short chain or threat from a ledge, and makes
+  none worse. So two proposals are never both accepted if they clash, and no waiver lets one bring
+  two circles to touch.
 - Nothing on the chart can refuse a survey of a mooring that's there, or a depth for it.
 - A waiver is granted exactly when it's between two boats that have that much room, and is for less
   than the harbor's clearance.
 
 **Of what's reported,** up to the records in src/views.stet:
 
-- With its longest workable chain, a held proposal would be accepted, crowd nobody and reach high
-  water. That's so of no longer chain, and of none at all if none is reported.
+- With its longest workable chain, a held proposal would be accepted, crowd nobody, be threatened by
+  no ledge and reach high water. That's so of no longer chain, and of none at all if none is reported.
 - A mooring is shown with just the hazards that it has, and a held proposal with just those that
-  would hold it again. Each hazard's figures are right.
+  would hold it again. Each hazard's figures are right. A ledge is shown with just the moorings that
+  it threatens.
+- No point of a ledge's line is nearer to an anchor than the distance that's used. Unless that's
+  zero, one is less than a tenth farther. Telling whether an anchor is inside the line, which makes
+  the distance zero, is only tested, and every claim about ledges rests on that.
 - The radii that are shown for low and high water are the least that the chain can't get past. No
   tide makes a circle wider than at low water, and circles with a gap between them share no spot.
 
@@ -147,6 +180,9 @@ this code means what's said above is only tested.
 - src/agreement.tests compares the server with a plain model over long runs of edits. It and the
   routes' own tests cover that each route makes the edit that was asked for, its JSON, and the other
   fields in a reply.
+- src/outline.tests compares the distance to a ledge, and so what's inside one, with the model's, on
+  drawn outlines that cross themselves, repeat corners and span the chart. The order of `ledges` and
+  `threatens` is only tested, as is opening a chart that was saved before there were ledges.
 - Reading and rounding a survey's position are only tested, on numbers that are drawn from all over
   the range, at and near each half, and written with and without an exponent.
 - Changing and resetting a password are only tested. src/accounts.tests tries every old token over
@@ -154,4 +190,5 @@ this code means what's said above is only tested.
 - Also tested: signing in, each role's routes, generated requests, simultaneous edits, crashes and
   disk faults, and that a survey is recorded on a full disk.
 - test/full_harbor.stet runs the built server on a full chart, and test/full_memory.stet has it
-  record surveys when its memory is full.
+  record surveys when its memory is full. test/full_ledges.stet adds 200 ledges of 30 corners to
+  3,000 boats, and prints how long each kind of request takes.
