@@ -71,7 +71,7 @@ fn crowding(plot: Plot, number: Number, mooring: Mooring) -> List<Crowding> {
   keeps_waivers =
     mooring.swings_within(chart.harbor, chart.moorings.get(number)?.swing(chart.harbor))
   var too_close = List<Crowding>()
-  for Plotted { number: neighbor, circle: theirs, .. } in plot.circles {
+  for Plotted { number: neighbor, circle: theirs } in plot.circles {
     if neighbor == number or swing.has_gap(circle, theirs, chart.harbor.swing_clearance) {
       continue
     }
@@ -133,16 +133,23 @@ fn threats(plot: Plot, mooring: Mooring) -> List<Threat> {
 }
 
 // The moorings whose boats the ledge threatens.
-pub fn threatened_by(plot: Plot, number: Number, ledge: Ledge) -> List<Number> {
-  proved require plot.chart.ledges.row(number) == ledge
+pub fn threatened_by(chart: Chart, number: Number, ledge: Ledge) -> List<Number> {
+  proved require chart.ledges.row(number) == ledge
 
   claim every boat: Number {
     result.has(boat)
-      == (plot.chart.moorings.row(boat) is some(mooring)
-        and promises.is_threatened(plot.chart, mooring, number))
+      == (chart.moorings.row(boat) is some(mooring)
+        and promises.is_threatened(chart, mooring, number))
   }
 
-  plot.circles
-    .filter(boat => ledge.threat(number, plot.chart.harbor, boat.circle, boat.draft) is not none)
-    .map(boat => boat.number)
+  var threatened = List<Number>()
+  for row in chart.moorings.all() {
+    mooring = row.value()
+    (some(circle), some(boat)) = (mooring.circle(), mooring.boat) else continue
+    if ledge.threat(number, chart.harbor, circle, boat.draft) is not none {
+      threatened.push(row.key())
+    }
+  }
+
+  threatened
 }

@@ -7,7 +7,6 @@ import ./feet { LedgeDepth }
 import ./ledge { Ledge }
 import ./mooring { BoatName, Number }
 import ./outline { Outline }
-import ./plot { Plot }
 import ./state { database }
 import ./views { LedgeView, Page, Paging }
 
@@ -20,13 +19,15 @@ pub fn add_routes(edit router: http.Router<Text>) {
 
 fn list(_: SignedIn<Text>, request: Request, paging: Paging) -> Page<LedgeView> {
   database.read(request, state => {
-    (plot, rows) = (Plot(state.chart), state.chart.ledges.all())
-    views.page(rows.page(paging.from, paging.limit, (number, _) => views.ledge(plot, number)))
+    rows = state.chart.ledges.all()
+    views.page(
+      rows.page(paging.from, paging.limit, (number, _) => views.ledge(state.chart, number))
+    )
   })
 }
 
 fn show(_: SignedIn<Text>, request: Request, number: Number) -> LedgeView {
-  database.read(request, state => views.ledge(Plot(state.chart), number))
+  database.read(request, state => views.ledge(state.chart, number))
 }
 
 data NewLedge is Json { name: BoatName, depth: LedgeDepth, outline: Outline }
@@ -35,7 +36,7 @@ fn set(caller: Harbormaster, request: Request, number: Number, new: NewLedge) ->
   database.write(request, caller, (state, tx) => {
     access.check_role(tx, :harbormaster)
     state.chart.set_ledge(number, Ledge { name: new.name, depth: new.depth, outline: new.outline })
-    http.json_of(200, views.ledge(Plot(state.chart), number))
+    http.json_of(200, views.ledge(state.chart, number))
   })
 }
 

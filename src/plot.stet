@@ -1,12 +1,11 @@
 // A chart with every boat's circle worked out. One request may compare each circle with thousands
 // of others, and reading a row each time would be most of its work.
 import ./chart { Chart }
-import ./feet { Draft }
 import ./ledge { Ledge }
 import ./mooring { Number }
 import ./swing { Circle }
 
-pub data Plotted { number: Number, circle: Circle, draft: Draft }
+pub data Plotted { number: Number, circle: Circle }
 pub data PlottedLedge { number: Number, ledge: Ledge }
 
 // The circles are those at low water. Both lists are in the order of their numbers.
@@ -18,9 +17,6 @@ pub type Plot {
   claim every plotted in @circles { circle_at(@chart, plotted.number) == plotted.circle }
   claim every number: Number {
     if circle_at(@chart, number) is not none { @circles.any(plotted => plotted.number == number) }
-  }
-  claim every plotted in @circles {
-    @chart.moorings.row(plotted.number)?.boat?.draft == plotted.draft
   }
   claim every plotted in @ledges { @chart.ledges.row(plotted.number) == plotted.ledge }
   claim every number: Number {
@@ -34,9 +30,7 @@ pub fn Plot.new(chart: Chart) -> Plot {
 
   var circles = List<Plotted>()
   for row in chart.moorings.all() {
-    mooring = row.value()
-    (some(circle), some(boat)) = (mooring.circle(), mooring.boat) else continue
-    circles.push(Plotted { number: row.key(), circle, draft: boat.draft })
+    if row.value().circle() is some(circle) { circles.push(Plotted { number: row.key(), circle }) }
   }
 
   var ledges = List<PlottedLedge>()

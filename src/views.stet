@@ -4,6 +4,7 @@ import error
 import json { Json }
 import server/http
 import server/store
+import ./chart { Chart }
 import ./feet { Chain, Depth, Feet, Position }
 import ./hazards { Hazards }
 import ./mooring { Boat, BoatChanges, Mooring, Number, Proposal, Swing }
@@ -138,17 +139,17 @@ pub data LedgeView is Json {
 }
 
 // Fails with 404 if there's no such ledge.
-pub fn ledge(plot: Plot, number: Number) -> LedgeView {
-  claim if plot.chart.ledges.has(number) {
+pub fn ledge(chart: Chart, number: Number) -> LedgeView {
+  claim if chart.ledges.has(number) {
     succeeds and every boat: Number {
       result.threatens.has(boat)
-        == (plot.chart.moorings.row(boat) is some(charted)
-          and promises.is_threatened(plot.chart, charted, number))
+        == (chart.moorings.row(boat) is some(charted)
+          and promises.is_threatened(chart, charted, number))
     }
   }
 
-  row = plot.chart.ledge(number)
-  threatens = hazards.threatened_by(plot, number, row)
+  row = chart.ledge(number)
+  threatens = hazards.threatened_by(chart, number, row)
   LedgeView { number, name: row.name, depth: row.depth, outline: row.outline, threatens }
 }
 
