@@ -1,7 +1,9 @@
 # Notes
 
 ## Open questions about the spec
-None.
+- Is it right to hold a launch that isn't safe? The ticket says that a launch puts the boat back, but
+  the chart may have changed since it was hauled, and its waivers have ended. Putting it back
+  regardless would break rules 1, 2 and 9, so it's held as any new boat would be.
 
 ## What must always hold
 1. No accepted change lets my boat swing into a neighbor's, or crowds one without a waiver. That
@@ -20,6 +22,8 @@ None.
 9. No accepted change to my boat brings it under threat from a ledge, or leaves it nearer to or
    deeper over one that threatens it, whatever is waived.
 10. Only the harbormaster charts or removes a ledge.
+11. A launched boat has exactly the name, length, draft and chain that it was hauled with.
+12. Only a mooring's owner or the harbormaster launches its boat.
 
 ## Other rules
 - A new chart has a tide range of 10 feet, a swing clearance of 10 and a keel clearance of 1, until
@@ -30,7 +34,8 @@ None.
 - Where a ledge's outline crosses itself, a spot is inside if the way out crosses the line an odd
   number of times. A stretch that's drawn twice counts twice, so an outline that goes twice around
   is only a line.
-- A mooring with no boat has no circle, so it takes no room and none is kept for it.
+- A mooring with no boat has no circle, so it takes no room and none is kept for it, even if it has
+  a hauled boat.
 - A survey is rounded from its digits as they're written, so 162.34999999999999 is 162.3. The range
   applies to the rounded figure, and only that figure is kept.
 - Of two edits to the same field, the one that arrives later stands. That goes for surveys too.
@@ -53,7 +58,15 @@ None.
   harbormaster accepts it.
 - An acceptance is judged against the chart as it is then, within the waiver that's named. So the
   gap may be smaller than the one that the harbormaster read, but never than that waiver's clearance.
-- A boat stays on the chart when its mooring changes owner.
+- A boat stays on the chart when its mooring changes owner, and so does a hauled one.
+- A mooring's hauled boat is the last that was taken off it. It's forgotten once any boat goes on,
+  but not when one is only held, or when a boat is taken off the empty mooring. A new boat borrows
+  no field from it.
+- A launch is a proposal of a new boat, with the hauled one's four fields. So it's held for any
+  hazard, even one that the boat had when it was hauled, and even when the harbormaster sends it. The
+  boat then stays hauled. Accepted or held, a launch ends the proposal that was held before.
+- A launch is refused for the first of these that applies: the mooring isn't there (404), it's
+  someone else's (403), or it has no hauled boat (409 `nothing_hauled`).
 - A chain is workable if the proposal would be accepted with it, it reaches high water, no ledge
   would threaten the boat on it, and it crowds nobody, counting the waivers that would survive. So a
   boat that's already too near the bottom may have one, unless its draft deepens, and one that's
@@ -62,8 +75,9 @@ None.
 - A smaller tide range widens the circles at high water, so it ends waivers all over the harbor.
 - A waiver's clearance is above zero, so none lets two circles overlap. An overlap stays listed as a
   hazard.
-- A waiver ends when either boat is taken off. It stands when an anchor is corrected, but covers
-  only the clearance that it names. One that has ended is gone from the list, and nobody is told.
+- A waiver ends when either boat is taken off, and a launch doesn't bring it back. It stands when an
+  anchor is corrected, but covers only the clearance that it names. One that has ended is gone from
+  the list, and nobody is told.
 - A waiver is refused for the first of these that applies: a mooring isn't there (404), it isn't
   between two boats (`not_two_boats`), it's for no less than the harbor's clearance
   (`waives_nothing`), or the circles are already closer than it allows (`too_close`). Any waiver that
@@ -73,7 +87,7 @@ None.
 - Accepting a proposal grants waivers only for the named neighbors that it does crowd.
 - When the store is full and other edits get 507, a survey is still recorded, for as long as the
   store's small reserve lasts.
-- Removing a mooring removes its surveys.
+- Removing a mooring removes its surveys and its hauled boat.
 - Sign-up is open, and every member may see the chart.
 - A password has at least 8 characters and at most 4,096 bytes. It can't be a common one, or the
   member's name.
