@@ -43,6 +43,6 @@ pub fn may_change(tx: Tx, before: Mooring?, after: Mooring?) -> Bool {
   if is_harbormaster(tx) { return true }
   (some(was), some(now)) = (before, after) else return false
   anchor = if is_diver(tx) { now.anchor } else { was.anchor }
-  boat = if may_edit_boat(tx, was) { now.boat } else { was.boat }
-  now == Mooring { ..was, anchor, boat }
+  Mooring { boat, hauled, .. } = if may_edit_boat(tx, was) { now } else { was }
+  now == Mooring { ..was, anchor, boat, hauled }
 }

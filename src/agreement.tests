@@ -28,6 +28,7 @@ data ShownMooring is Json {
   anchor: Anchor,
   depth: Feet,
   boat: Boat?,
+  hauled: Boat?,
   swing: Radii?,
   hazards: Hazards,
 }
@@ -56,6 +57,7 @@ fn Model.shown(self, number: Int) -> ShownMooring {
     anchor: berth.anchor,
     depth: berth.depth,
     boat: berth.boat,
+    hauled: berth.hauled,
     swing: @radii(number).map(((low_water, high_water)) => Radii { low_water, high_water }),
     hazards: Hazards {
       crowding: @crowded_by(number).map(neighbor => Crowding { neighbor }),

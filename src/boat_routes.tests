@@ -1,6 +1,9 @@
 import tasks
-import server/scenarios
-import ./scenes { boat, harbormaster, moor, sign_up, two_neighbors, with_server }
+import server/scenarios { TestClient, kill, start }
+import ./scenes {
+  add_mooring, boat, harbormaster, moor, one_boat, sign_up, two_neighbors, with_old_chart,
+  with_server,
+}
 
 with scenarios
 
@@ -151,5 +154,78 @@ test "a boat that's already too near the bottom is still told its longest chain"
 
     // A deeper draft is held on any chain.
     expect ann.patch("/moorings/1/boat", `{"draft":29.1}`).json_at("longest_chain") == "null"
+  })
+}
+
+const tern = `{"name":"Tern","length":20.0,"draft":4.0,"chain":50.0}`
+const loon = `{"name":"Loon","length":24.0,"draft":3.0,"chain":45.0}`
+
+fn haul(caller: TestClient) { expect caller.delete("/moorings/1/boat").status() == 204 }
+
+fn hauled(caller: TestClient) -> Text { caller.get("/moorings/1").json_at("hauled") }
+
+test "a boat that's taken off is kept with its mooring" {
+  with_server(() => {
+    (_, ann) = one_boat()
+    expect hauled(ann) == "null"
+
+    haul(ann)
+    shown = ann.get("/moorings/1")
+    expect shown.json_at("boat") == "null" and shown.json_at("swing") == "null"
+    expect shown.json_at("hauled") == tern
+  })
+}
+
+test "a boat is hauled as it was charted, and a second haul leaves it" {
+  with_server(() => {
+    (_, ann) = one_boat()
+    expect ann.patch("/moorings/1/boat", `{"chain":55}`).status() == 200
+    expect ann.patch("/moorings/1/boat", `{"chain":30}`).status() == 202
+    for _ in 0..2 {
+      haul(ann)
+      expect hauled(ann) == `{"name":"Tern","length":20.0,"draft":4.0,"chain":55.0}`
+    }
+  })
+}
+
+test "a new boat borrows nothing from the hauled one, and takes its place" {
+  with_server(() => {
+    (_, ann) = one_boat()
+    haul(ann)
+    partial = ann.patch("/moorings/1/boat", `{"chain":60}`)
+    expect partial.status() == 400 and partial.text_at("error") == "incomplete_boat"
+    expect ann.patch("/moorings/1/boat", loon).status() == 200
+    expect hauled(ann) == "null"
+
+    haul(ann)
+    expect hauled(ann) == loon
+  })
+}
+
+test "a hauled boat outlasts a restart, and goes with its mooring" {
+  with_server(() => {
+    (hal, ann) = one_boat()
+    haul(ann)
+    kill()
+    start([])
+    expect hauled(ann) == tern
+
+    expect hal.delete("/moorings/1").status() == 204
+    expect add_mooring(hal, 1, east: 0).json_at("hauled") == "null"
+  })
+}
+
+test "a chart that was saved before boats were hauled opens with its boats, and none hauled" {
+  with_old_chart(() => {
+    hal = harbormaster()
+    listed = hal.get("/moorings")
+    expect listed.int_at("items.size") == 2
+    for i in 0..2 {
+      expect listed.json_at("items.{i}.boat") == tern
+      expect listed.json_at("items.{i}.hauled") == "null"
+    }
+
+    haul(hal)
+    expect hauled(hal) == tern
   })
 }

@@ -205,7 +205,7 @@ fn Chart.try_boat(edit self, number: Number, boat: Boat, offer: WaiverOffer?) ->
   if grounding is not none or short_chain is not none or not ledges.is_empty() { return false }
   if not crowding.all(found => offer is some(terms) and terms.covers(found)) { return false }
 
-  @put(number, Mooring { ..current, boat })
+  @put(number, Mooring { ..current, boat, hauled: none })
   if offer is some(terms) {
     @waive(number, crowding, Waiver { clearance: terms.clearance })
   }
@@ -228,15 +228,21 @@ fn Chart.waive(edit self, number: Number, crowding: [Crowding], waiver: Waiver) 
   for crowded in crowding { @waivers.put(pair(number, crowded.neighbor), waiver) }
 }
 
+// Keeps the boat as the mooring's hauled one.
 pub fn Chart.remove_boat(edit self, number: Number) {
   claim match (old self).moorings.row(number) {
     some(was) => succeeds
-      and promises.sets_only(old self, self, number, Mooring { ..was, boat: none })
+      and promises.sets_only(old self, self, number, Mooring {
+        ..was,
+        boat: none,
+        hauled: was.boat else was.hauled,
+      })
       and @held.row(number) is none
     none => fails and identical(self, old self)
   }
 
-  @put(number, Mooring { ..@mooring(number), boat: none })
+  current = @mooring(number)
+  @put(number, Mooring { ..current, boat: none, hauled: current.boat else current.hauled })
   @drop_proposal(number)
 }
 

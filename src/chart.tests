@@ -224,8 +224,20 @@ test "not even the harbormaster's edit of one person's field may change another'
     Mooring { ..was, owner: "bo", boat: Boat { ..tern, chain: 45 } },
     Mooring { ..was, anchor: at(1), owner: none },
     Mooring { ..was, anchor: at(1), boat: none },
+    Mooring { ..was, depth: 31, hauled: tern },
+    Mooring { ..was, anchor: at(1), hauled: tern },
   )
   expect broken_rule(chart, edited => edited.put(1, now)) == apart_rule
+}
+
+test "only a mooring's owner or the harbormaster changes its hauled boat" {
+  var chart = neighbors(gap: 10)
+  chart.remove_boat(1)
+  now = Mooring { ..chart.mooring(1), hauled: each<Boat?>(none, Boat { ..tern, chain: 45 }) }
+  expect broken_rule(chart, edited => edited.put(1, now), "ann", :owner) is none
+  expect broken_rule(chart, edited => edited.put(1, now)) is none
+  expect broken_rule(chart, edited => edited.put(1, now), "bo", each(Role.owner, Role.diver))
+    == "nobody edits a field that isn't theirs"
 }
 
 test "only an empty mooring may be removed" {

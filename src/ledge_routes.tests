@@ -3,7 +3,7 @@ import tasks
 import server/scenarios { Reply, TestClient, anonymous, kill, power_loss, start }
 import ./scenes {
   boat, chart_ledge, harbormaster, hen, moor, new_diver, one_boat, survey_as_written, two_neighbors,
-  with_server, with_server_on,
+  with_old_chart, with_server,
 }
 
 with scenarios
@@ -296,15 +296,8 @@ test "if a ledge is charted as a boat grows, the change is held or the harbormas
   })
 }
 
-// The build before ledges wrote these. It had two boats 162 feet apart, with a waiver, and a held
-// chain of 90 on mooring 1.
-const old_files: [(Str, [u8])] = embed "../test/before_ledges/"
-
 test "a chart that was saved before there were ledges opens with none" {
-  paths = old_files.map(((name, _)) => "data/{name}")
-  with_server_on(List.filled_by(paths.size, i => (paths[i][..], old_files[i].1)), () => {
-    kill()
-    start(["HARBORMASTER_RESET=yes"])  // A scene can't check a password that a real run hashed.
+  with_old_chart(() => {
     hal = harbormaster()
     expect hal.get("/ledges").json_at("items") == "[]"
     for number in 1..=2 { expect threats_to(hal, number) == "[]" }

@@ -27,6 +27,7 @@ pub data Berth {
   depth: Feet,
   owner: Text? = none,
   boat: Boat? = none,
+  hauled: Boat? = none,
   held: Changes? = none,
   surveys: List<Anchor> = [],
 }
@@ -155,6 +156,7 @@ fn Model.try_changes(edit self, number: Int, changes: Changes, offer: (List<Int>
 
   var after = copy self
   after.change(model => model.berths[number].boat = boat)
+  after.berths[number].hauled = none
   is_deeper = boat.draft > (was?.draft else 0)
   is_shorter = was is none or boat.chain < (was?.chain else 0)
   if (is_deeper and after.is_shallow(after.berths[number]))
@@ -207,6 +209,7 @@ pub fn Model.withdraw(edit self, number: Int) -> Int {
 }
 
 pub fn Model.take_off(edit self, number: Int) -> Int {
+  if copy @berths[number].boat is some(boat) { @berths[number].hauled = boat }
   @change(model => model.berths[number].boat = none)
   @berths[number].held = none
   204

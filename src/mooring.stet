@@ -12,8 +12,15 @@ pub type BoatName = Text where 1 <= it.size <= 200
 // A boat and its gear. The chain is all that runs from the anchor to the bow.
 pub data Boat { name: BoatName, length: BoatLength, draft: Draft, chain: Chain }
 
-// `depth` is at low water, and `owner` is a member's id.
-pub data Mooring { anchor: Position, depth: Depth, owner: Text? = none, boat: Boat? = none }
+// `depth` is at low water, and `owner` is a member's id. `hauled` is the last boat that was taken
+// off, until any boat goes on.
+pub data Mooring {
+  anchor: Position,
+  depth: Depth,
+  owner: Text? = none,
+  boat: Boat? = none,
+  hauled: Boat? = none,
+}
 
 // Where a diver found an anchor. `diver` is a member's id.
 pub data Survey { anchor: Position, diver: Text, recorded_at: Moment }

@@ -343,8 +343,8 @@ pub spec fn needs_waiver(
     and not fits_old_circles(chart, number, chart.harbor, proposed)
 }
 
-// The boat is on that mooring, whose other fields are as they were. It has the offered waiver with
-// each neighbor that needed one, and the other waivers last until growth.
+// The boat is on that mooring, which has no hauled one, and whose other fields are as they were. It
+// has the offered waiver with each neighbor that needed one, and the others last until growth.
 pub spec fn is_moored(
   before: Chart,
   after: Chart,
@@ -353,7 +353,7 @@ pub spec fn is_moored(
   offer: WaiverOffer?,
 ) -> Bool {
   was = before.moorings.row(number) else return false
-  now = Mooring { ..was, boat }
+  now = Mooring { ..was, boat, hauled: none }
   after.moorings.row(number) == now and every a: Number, b: Number {
     if (a == number and a < b and needs_waiver(before, a, now, b))
         or (b == number and a < b and needs_waiver(before, b, now, a)) {

@@ -168,7 +168,7 @@ pub fn edits_stay_apart(before: Chart, after: Chart) -> Bool {
   after.moorings.all_changes(before.moorings, (_, old_row, new_row) => {
     was = old_row else return true
     now = new_row else return was.boat is none
-    now == Mooring { ..was, boat: now.boat }
+    now == Mooring { ..was, boat: now.boat, hauled: now.hauled }
       or now == Mooring { ..was, anchor: now.anchor }
       or now == Mooring { ..was, depth: now.depth, owner: now.owner }
   })

@@ -1,14 +1,27 @@
 // Helpers for the tests that run the real server on a simulated network, disk and clock.
 import json
-import server/scenarios { Reply, TestClient, anonymous, as_user }
+import server/scenarios { Reply, TestClient, anonymous, as_user, kill, start }
 import ./main
 
 pub fn with_server(scene: fn()) { with_server_on([], scene) }
 
 // The disk starts with these files.
-pub fn with_server_on(files: [(Str, [u8])], scene: fn()) {
+fn with_server_on(files: [(Str, [u8])], scene: fn()) {
   settings: List<Text> = ["HARBORMASTER_NAME=hal", "HARBORMASTER_PASSWORD=hal password"]
   scenarios.run(main.main, settings: settings, files: files, scene)
+}
+
+// The build before ledges and hauled boats wrote these. It had two boats 162 feet apart, with a
+// waiver, and a held chain of 90 on mooring 1.
+const old_files: [(Str, [u8])] = embed "../test/before_ledges/"
+
+pub fn with_old_chart(scene: fn()) {
+  paths = old_files.map(((name, _)) => "data/{name}")
+  with_server_on(List.filled_by(paths.size, i => (paths[i][..], old_files[i].1)), () => {
+    kill()
+    start(["HARBORMASTER_RESET=yes"])  // A scene can't check a password that a real run hashed.
+    scene()
+  })
 }
 
 pub data Person { id: Text, client: TestClient }

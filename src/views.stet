@@ -25,6 +25,7 @@ pub data MooringView {
   anchor: Position,
   depth: Depth,
   boat: BoatView?,
+  hauled: BoatView?,
   swing: Swing?,
   hazards: Hazards,
 }
@@ -69,6 +70,7 @@ pub fn mooring(plot: Plot, number: Number) -> MooringView {
     anchor: row.anchor,
     depth: row.depth,
     boat: row.boat.map(boat_view),
+    hauled: row.hauled.map(boat_view),
     swing: row.swing(plot.chart.harbor),
     hazards: hazards.find(plot, number, row),
   }
