@@ -212,7 +212,7 @@ fn Run.step(edit self) {
   (number, other) = (@pick([1, 2, 3]), @pick([1, 2, 3]))
   if not @model.berths.has(number) { return @add(number) }
   (path, waiver_path) = ("/moorings/{number}", "/waivers/{number}/{other}")
-  match @rng.below(29) {
+  match @rng.below(33) {
     0..=7 => @propose(number)
     8..=10 => @accept(number)
     11..=13 => {
@@ -223,7 +223,7 @@ fn Run.step(edit self) {
     14 => expect @hal.delete(waiver_path).status() == @model.revoke(number, other)
     15 => expect @as_owner(number, client => client.delete("{path}/proposal").status())
       == @model.withdraw(number)
-    16 => expect @as_owner(number, client => client.delete("{path}/boat").status())
+    16 | 28 => expect @as_owner(number, client => client.delete("{path}/boat").status())
       == @model.take_off(number)
     17 => expect @hal.delete(path).status() == @model.remove(number)
     18 => @add(number)
@@ -241,6 +241,8 @@ fn Run.step(edit self) {
     }
     24 | 25 => @chart_ledge(other, mooring: number)
     26 | 27 => expect @hal.delete("/ledges/{other}").status() == @model.remove_ledge(other)
+    29..=31 => expect @as_owner(number, client => client.post("{path}/boat/launch", "").status())
+      == @model.launch(number)
     else => {
       kill()
       start([])
@@ -266,7 +268,7 @@ test "the server agrees with a plain model of the chart" (seed: sim.Seed) {
       run.propose(number)
     }
 
-    for _ in 0..95 {
+    for _ in 0..110 {
       run.step()
       expect_agreement(run.model, run.diver)
     }

@@ -3,6 +3,7 @@ import json { Json }
 import server/http { Request, Response, SignedIn }
 import server/verbs { Verbs }
 import ./access
+import ./chart { Chart }
 import ./mooring { BoatChanges, Number, Proposal }
 import ./plot { Plot }
 import ./state { database }
@@ -11,10 +12,19 @@ import ./views { MooringView, ProposalView }
 pub fn add_routes(edit router: http.Router<Text>) {
   router.write("PATCH /moorings/:number/boat", change)
   router.write("DELETE /moorings/:number/boat", remove)
+  router.write("POST /moorings/:number/boat/launch", launch)
 }
 
 type Outcome = accepted(MooringView) | held(ProposalView)
 Outcome is Json { tag = :member("status") }
+
+fn outcome(chart: Chart, number: Number, is_accepted: Bool) -> Response {
+  if is_accepted {
+    http.json_of(200, Outcome.accepted(views.mooring(Plot(chart), number)))
+  } else {
+    http.json_of(202, Outcome.held(views.proposal(Plot(chart), number)))
+  }
+}
 
 fn change(
   caller: SignedIn<Text>,
@@ -24,11 +34,9 @@ fn change(
 ) -> Response {
   database.write(request, caller, (state, tx) => {
     access.check_may_edit_boat(tx, state.chart.mooring(number))
-    if state.chart.propose(number, Proposal { id: tx.new_id(), changes, proposed_at: tx.now }) {
-      http.json_of(200, Outcome.accepted(views.mooring(Plot(state.chart), number)))
-    } else {
-      http.json_of(202, Outcome.held(views.proposal(Plot(state.chart), number)))
-    }
+    proposal = Proposal { id: tx.new_id(), changes, proposed_at: tx.now }
+    is_accepted = state.chart.propose(number, proposal)
+    outcome(state.chart, number, is_accepted)
   })
 }
 
@@ -37,5 +45,13 @@ fn remove(caller: SignedIn<Text>, request: Request, number: Number) -> Response 
     access.check_may_edit_boat(tx, state.chart.mooring(number))
     state.chart.remove_boat(number)
     http.empty(204)
+  })
+}
+
+fn launch(caller: SignedIn<Text>, request: Request, number: Number) -> Response {
+  database.write(request, caller, (state, tx) => {
+    access.check_may_edit_boat(tx, state.chart.mooring(number))
+    is_accepted = state.chart.launch(number, tx.new_id(), tx.now)
+    outcome(state.chart, number, is_accepted)
   })
 }

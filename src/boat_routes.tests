@@ -1,8 +1,9 @@
+import json
 import tasks
-import server/scenarios { TestClient, kill, start }
+import server/scenarios { Reply, TestClient, anonymous, kill, start }
 import ./scenes {
-  add_mooring, boat, harbormaster, moor, one_boat, sign_up, two_neighbors, with_old_chart,
-  with_server,
+  add_mooring, boat, chart_ledge, new_diver, set_owner, survey, harbormaster, moor, one_boat,
+  sign_up, two_neighbors, with_old_chart, with_server,
 }
 
 with scenarios
@@ -164,7 +165,18 @@ fn haul(caller: TestClient) { expect caller.delete("/moorings/1/boat").status() 
 
 fn hauled(caller: TestClient) -> Text { caller.get("/moorings/1").json_at("hauled") }
 
-test "a boat that's taken off is kept with its mooring" {
+fn send_launch(caller: TestClient) -> Reply { caller.post("/moorings/1/boat/launch", "") }
+
+fn expect_launched(reply: Reply, expected: Str) {
+  expect reply.status() == 200 and reply.text_at("status") == "accepted"
+  expect reply.json_at("boat") == expected and reply.json_at("hauled") == "null"
+}
+
+fn expect_nothing_hauled(reply: Reply) {
+  expect reply.status() == 409 and reply.text_at("error") == "nothing_hauled"
+}
+
+test "a boat that's taken off is kept with its mooring, and one launch puts it back" {
   with_server(() => {
     (_, ann) = one_boat()
     expect hauled(ann) == "null"
@@ -173,6 +185,11 @@ test "a boat that's taken off is kept with its mooring" {
     shown = ann.get("/moorings/1")
     expect shown.json_at("boat") == "null" and shown.json_at("swing") == "null"
     expect shown.json_at("hauled") == tern
+
+    launched = send_launch(ann)
+    expect_launched(launched, tern)
+    expect launched.json_at("swing") == `{"low_water":60.0,"high_water":50.0}`
+    expect_nothing_hauled(send_launch(ann))
   })
 }
 
@@ -181,10 +198,13 @@ test "a boat is hauled as it was charted, and a second haul leaves it" {
     (_, ann) = one_boat()
     expect ann.patch("/moorings/1/boat", `{"chain":55}`).status() == 200
     expect ann.patch("/moorings/1/boat", `{"chain":30}`).status() == 202
+    charted = `{"name":"Tern","length":20.0,"draft":4.0,"chain":55.0}`
     for _ in 0..2 {
       haul(ann)
-      expect hauled(ann) == `{"name":"Tern","length":20.0,"draft":4.0,"chain":55.0}`
+      expect hauled(ann) == charted
     }
+
+    expect_launched(send_launch(ann), charted)
   })
 }
 
@@ -199,6 +219,7 @@ test "a new boat borrows nothing from the hauled one, and takes its place" {
 
     haul(ann)
     expect hauled(ann) == loon
+    expect_launched(send_launch(ann), loon)
   })
 }
 
@@ -212,6 +233,7 @@ test "a hauled boat outlasts a restart, and goes with its mooring" {
 
     expect hal.delete("/moorings/1").status() == 204
     expect add_mooring(hal, 1, east: 0).json_at("hauled") == "null"
+    expect_nothing_hauled(send_launch(hal))
   })
 }
 
@@ -227,5 +249,97 @@ test "a chart that was saved before boats were hauled opens with its boats, and 
 
     haul(hal)
     expect hauled(hal) == tern
+  })
+}
+
+test "a held boat leaves the hauled one, whose launch ends that proposal" {
+  with_server(() => {
+    (_, ann) = one_boat()
+    haul(ann)
+    expect ann.patch("/moorings/1/boat", loon.replace("45", "30")).status() == 202
+    expect hauled(ann) == tern
+
+    expect_launched(send_launch(ann), tern)
+    expect ann.get("/moorings/1/proposal").status() == 404
+  })
+}
+
+test "only the mooring's present owner or the harbormaster launches its boat" {
+  with_server(() => {
+    (hal, ann) = one_boat()
+    (bob, dee) = (sign_up("bob"), new_diver(hal, "dee").client)
+    expect send_launch(bob.client).status() == 403  // That comes before `nothing_hauled`.
+
+    haul(ann)
+    expect send_launch(bob.client).status() == 403 and send_launch(dee).status() == 403
+    expect send_launch(anonymous()).status() == 401
+    for caller in [ann, dee] {
+      expect caller.post("/moorings/9/boat/launch", "").status() == 404
+    }
+
+    expect set_owner(hal, 1, bob.id).json_at("hauled") == tern
+    expect send_launch(ann).status() == 403
+    expect_launched(send_launch(bob.client), tern)
+
+    haul(bob.client)
+    expect_launched(send_launch(hal), tern)
+  })
+}
+
+test "a launch that's no longer safe is held, whoever sends it, and the boat stays hauled" {
+  (hazard, by_owner) = (each("crowding", "grounding", "short_chain", "ledges"), each(true, false))
+  with_server(() => {
+    (hal, ann, bo) = two_neighbors(apart: 130)
+    haul(ann)
+    expect ann.patch("/moorings/1/boat", loon.replace("45", "30")).status() == 202
+    (over_winter, longest_chain) = match hazard {
+      "crowding" => (bo.patch("/moorings/2/boat", `{"length":28}`), "43.8")
+      "grounding" => (hal.patch("/moorings/1", `{"depth":4.9}`), "null")
+      "short_chain" => (hal.patch("/moorings/1", `{"depth":40.1}`), "56.6")
+      else => (chart_ledge(hal, 1, depth: 0, [(-62, 0)]), "43.8")
+    }
+
+    expect over_winter.status() == 200
+    before = ann.get("/moorings").body
+    held = send_launch(if by_owner { ann } else { hal })
+    expect held.status() == 202 and held.text_at("status") == "held"
+    expect not ["null", "[]"].has(held.json_at("hazards.{hazard}"))
+    expect held.json_at("longest_chain") == longest_chain
+    expect ann.get("/moorings").body == before and hauled(ann) == tern
+    expect ann.get("/moorings/1/proposal").json_at("changes") == tern
+  })
+}
+
+test "a boat that needed a waiver needs a new one, which the harbormaster gives on accepting it" {
+  with_server(() => {
+    (hal, ann, _) = two_neighbors(apart: 130)
+    expect survey(hal, 2, east: 125).status() == 201
+    expect hal.put("/waivers/1/2", `{"clearance":5}`).status() == 200
+    haul(ann)
+
+    held = send_launch(ann)
+    expect held.json_at("hazards.crowding") == `[{"neighbor":2,"gap":5.0,"needed":10.0}]`
+    waiver = json.object().put("neighbors", [2]).put("clearance", 5)
+    acceptance = json.object().put("id", held.text_at("id")).object("waiver", waiver).finish()
+    accepted = hal.post("/moorings/1/proposal/accept", acceptance)
+    expect accepted.json_at("boat") == tern and accepted.json_at("hauled") == "null"
+  })
+}
+
+test "of two launches that are safe alone and clash together, just one is accepted" {
+  with_server(() => {
+    (hal, ann, bo) = two_neighbors(apart: 130)
+    expect survey(hal, 2, east: 100).status() == 201
+    owners = [ann, bo]
+    for i, owner in owners {
+      expect owner.delete("/moorings/{i + 1}/boat").status() == 204
+    }
+
+    statuses = simulate(only: [], () => tasks.map_index(2, i => {
+      owners[i].post("/moorings/{i + 1}/boat/launch", "").status()
+    }))
+
+    expect statuses.sorted() == [200, 202]
+    expect hal.get("/hazards").int_at("items.size") == 0
   })
 }

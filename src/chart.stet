@@ -246,6 +246,15 @@ pub fn Chart.remove_boat(edit self, number: Number) {
   @drop_proposal(number)
 }
 
+// Proposes the hauled boat as a new one, since the chart may have changed while it was ashore.
+// Returns true if it's back on the mooring, and false if it was held, under this id.
+pub fn Chart.launch(edit self, number: Number, id: Text, proposed_at: Moment) -> Bool {
+  Boat { name, length, draft, chain } = @mooring(number).hauled
+    else fail error.conflict("that mooring has no hauled boat", code: "nothing_hauled")
+  changes = BoatChanges { name, length, draft, chain }
+  @propose(number, Proposal { id, changes, proposed_at })
+}
+
 // `id` is new, and later than any other survey's.
 pub fn Chart.record_survey(edit self, number: Number, id: Text, survey: Survey) {
   // Nothing about the chart can refuse it, and it moves only that anchor.

@@ -47,8 +47,8 @@ test "whatever fails, just one of two clashing proposals gets on the chart" {
 }
 
 // Two neighbors who are close enough for a few requests to crowd them. The set-up passes through a
-// new password, a held proposal, its acceptance, a waiver and a ledge, so that the tests below can
-// reach those.
+// new password, a launch, a held proposal, its acceptance, a waiver and a ledge, so that the tests
+// below can reach those.
 fn set_up_neighbors(name: Str) -> Customer {
   hal = harbormaster()
   first = hal.get("/moorings").int_at("items.size") + 1
@@ -61,6 +61,8 @@ fn set_up_neighbors(name: Str) -> Customer {
   diver = as_user("{name}-diver").with_login(changed)
   _ = add_mooring(hal, first + 2, east: first * 1_000 + 260)
   _ = survey(diver, first, east: first * 1_000)
+  expect owner.delete("/moorings/{first}/boat").status() == 204
+  expect owner.post("/moorings/{first}/boat/launch", "").status() == 200
 
   id = owner.patch("/moorings/{first}/boat", `{"length":22}`).text_at("id")
   waiver = json.object().put("neighbors", [second]).put("clearance", 5)
@@ -75,7 +77,7 @@ fn set_up_neighbors(name: Str) -> Customer {
     refused: [
       (
         owner,
-        "POST PUT PATCH DELETE /* except /join /login /logout /password /moorings/:number/boat /moorings/:number/proposal",
+        "POST PUT PATCH DELETE /* except /join /login /logout /password /moorings/:number/boat /moorings/:number/boat/launch /moorings/:number/proposal",
       ),
       (
         diver,

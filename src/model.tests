@@ -215,6 +215,12 @@ pub fn Model.take_off(edit self, number: Int) -> Int {
   204
 }
 
+pub fn Model.launch(edit self, number: Int) -> Int {
+  Boat { name, length, draft, chain } = copy @berths[number].hauled else return 409
+  _ = @withdraw(number)
+  @propose(number, Changes { name, length, draft, chain })
+}
+
 pub fn Model.survey(edit self, number: Int, anchor: Anchor) -> Int {
   @berths[number].anchor = anchor
   @berths[number].surveys.insert(0, anchor)
