@@ -249,6 +249,32 @@ pub fn Chart.remove_boat(edit self, number: Number) {
 // Proposes the hauled boat as a new one, since the chart may have changed while it was ashore.
 // Returns true if it's back on the mooring, and false if it was held, under this id.
 pub fn Chart.launch(edit self, number: Number, id: Text, proposed_at: Moment) -> Bool {
+  claim promises.does_no_harm(old self, self)
+  claim promises.growth_ends_waivers(old self, self)
+  claim promises.others_are_unchanged(old self, self, number)
+  claim identical(@surveys, (old self).surveys)
+  claim if (old self).moorings.row(number)?.hauled is some(boat) {
+    succeeds
+      and result == promises.is_acceptable(old self, number, boat, none)
+      and if result {
+        promises.is_moored(old self, self, number, boat, none)
+      } else {
+        identical(self, Chart { ..old self, held: @held })
+          and @held.row(number) is some(waiting)
+          and waiting.id == id
+          and waiting.changes.applied_to(none) == boat
+      }
+  } else {
+    fails and identical(self, old self)
+  }
+
+  claim if succeeds and result and promises.is_sound(old self) { @held.row(number) is none }
+
+  // The harm: a boat that was safe in the fall goes back into a hazard that has come since.
+  claim if succeeds and result and promises.is_sound(old self) {
+    @moorings.row(number) is some(now) and promises.is_safe(self, number, now)
+  }
+
   Boat { name, length, draft, chain } = @mooring(number).hauled
     else fail error.conflict("that mooring has no hauled boat", code: "nothing_hauled")
   changes = BoatChanges { name, length, draft, chain }

@@ -415,7 +415,8 @@ spec fn was_accepted(before: Chart, after: Chart, number: Number) -> Bool {
 }
 
 // Each waiver is between two boats, so none waits for the next boat on a mooring. Each held
-// proposal describes a whole boat, so none can make the list of them fail.
+// proposal describes a whole boat, so none can make the list of them fail. No mooring has both a
+// boat and a hauled one, so no launch can take another boat's place.
 pub spec fn is_sound(chart: Chart) -> Bool {
   (every a: Number, b: Number {
     if chart.waivers.row((a, b)) is not none { a < b and gap_between(chart, a, b) is not none }
@@ -424,6 +425,11 @@ pub spec fn is_sound(chart: Chart) -> Bool {
       if chart.held.row(number) is some(proposal) {
         chart.moorings.row(number) is some(mooring)
           and proposal.changes.applied_to(mooring.boat) is not none
+      }
+    }
+    and every number: Number {
+      if chart.moorings.row(number) is some(mooring) {
+        mooring.boat is none or mooring.hauled is none
       }
     }
 }
@@ -454,6 +460,16 @@ pub spec fn changed_boats_keep_off_ledges(before: Chart, after: Chart) -> Bool {
   every number: Number, ledge: Number {
     after.moorings.row(number)?.boat == before.moorings.row(number)?.boat
       or is_threatened_no_worse(before, after, number, ledge)
+  }
+}
+
+// The harm, of any change at all: a boat's figures are lost or altered while it's ashore. A mooring
+// that's left with no boat keeps the one that it had, whether that was moored or hauled.
+pub spec fn hauled_boats_are_kept(before: Chart, after: Chart) -> Bool {
+  every number: Number {
+    if after.moorings.row(number) is some(now) and now.boat is none {
+      now.hauled == (before.moorings.row(number)?.boat else before.moorings.row(number)?.hauled)
+    }
   }
 }
 

@@ -124,6 +124,7 @@ pub State is saved_state.Stored {
     if not tx.skips_proof {
       proved require promises.only_measurements_bring_harm(before.chart, after.chart)
       proved require promises.changed_boats_keep_off_ledges(before.chart, after.chart)
+      proved require promises.hauled_boats_are_kept(before.chart, after.chart)
       proved require if promises.is_sound(before.chart) { promises.is_sound(after.chart) }
       proved require if promises.is_sound(before.chart) {
         promises.no_waiver_is_outgrown(before.chart, after.chart, access.is_harbormaster(tx))

@@ -63,6 +63,16 @@ pub fn mooring(plot: Plot, number: Number) -> MooringView {
     }
   }
 
+  claim if plot.chart.moorings.row(number) is some(charted) {
+    succeeds
+      and result.hauled == charted.hauled.map(boat => BoatView {
+        name: boat.name,
+        length: boat.length,
+        draft: boat.draft,
+        chain: boat.chain,
+      })
+  }
+
   row = plot.chart.mooring(number)
   MooringView {
     number,
