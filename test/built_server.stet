@@ -54,6 +54,14 @@ pub fn enter(path: Url, name: Str) -> (Text, web.Client) {
   (member.at("id").text(), api)
 }
 
+pub fn haul(api: web.Client, number: Int) -> Bool {
+  api.request("/moorings/{number}/boat", web.Request { method: "DELETE" }).status == 204
+}
+
+pub fn is_launched(api: web.Client, number: Int) -> Bool {
+  call(api, "POST", "/moorings/{number}/boat/launch").at("status").text() == "accepted"
+}
+
 // Rows of 60, with exactly the clearance between one circle and the next.
 pub fn moor(api: web.Client, number: Int) -> Bool {
   anchor = json.object().put("east", number % 60 * 130).put("north", number / 60 * 130)

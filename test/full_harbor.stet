@@ -4,7 +4,9 @@ import exec
 import json
 import tasks
 import web
-import ./built_server { call, count_items, enter, moor, password, start, step, stop }
+import ./built_server {
+  call, count_items, enter, haul, is_launched, moor, password, start, step, stop,
+}
 
 const moorings = 3_000
 const waivers = 10_000
@@ -38,6 +40,12 @@ fn main() {
   (_, api) = enter("/login", "hal")
 
   step("moor every boat", () => tasks.map_index(moorings, 16, i => moor(api, i + 1)).all(ok => ok))
+  step("haul every boat", () => tasks.map_index(moorings, 16, i => haul(api, i + 1)).all(ok => ok))
+  step("list empty moorings", () => count_items(api, "/moorings?limit=100") == 100)
+  step("launch every boat", () => {
+    tasks.map_index(moorings, 16, i => is_launched(api, i + 1)).all(ok => ok)
+  })
+
   step("grant every waiver", () => tasks.map_index(waivers, 16, i => waive(api, i)).all(ok => ok))
   step(
     "hold 100 proposals",
@@ -63,6 +71,10 @@ fn main() {
     first_waiver(api) == [2, 101]
   })
 
+  step("haul and launch a boat, which ends only its own waivers", () => {
+    haul(api, 2) and is_launched(api, 2) and first_waiver(api) == [3, 101]
+  })
+
   step("record a survey", () => drag_to_origin(api, 1) == 0)
   step("record a survey that's as fine as a body has room for", () => {
     anchor = json.object().raw("east", "-500.04" + "9".repeat(65_000)).put("north", 0)
@@ -82,6 +94,7 @@ fn main() {
 
   step("list the collisions", () => count_items(api, "/hazards?limit=100") > 0)
   step("list proposals among them", () => count_items(api, "/proposals?limit=100") > 0)
+  step("hold a launch among them", () => haul(api, 1) and not is_launched(api, 1))
 
   stop(server)
   server = start([exec.EnvVar { name: "HARBORMASTER_RESET", value: "yes" }])

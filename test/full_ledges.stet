@@ -3,7 +3,7 @@
 import json
 import tasks
 import web
-import ./built_server { call, count_items, enter, moor, start, step, stop }
+import ./built_server { call, count_items, enter, haul, is_launched, moor, start, step, stop }
 
 const moorings = 3_000
 const ledges = 200
@@ -78,6 +78,8 @@ fn try_layout(api: web.Client, layout: Layout) {
     outcome = call(api, "PATCH", "/moorings/1530/boat", `{"draft":4}`).at("status").text()
     (outcome == "accepted") == is_safe
   })
+
+  step("{layout}: haul and launch", () => haul(api, 1530) and is_launched(api, 1530) == is_safe)
 }
 
 fn main() {

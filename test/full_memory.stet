@@ -4,7 +4,7 @@ import exec
 import json
 import tasks
 import web
-import ./built_server { call, enter, moor, start, stop }
+import ./built_server { call, enter, haul, moor, start, stop }
 
 // With this many boats on one spot, a survey's reply is nearly as large as any that's kept.
 const boats = 40
@@ -51,6 +51,7 @@ fn main() {
   }
 
   for number in 1..=boats { survey(diver, number, east: 7, key: "last-{number}") }
+  if not haul(owner, 1) { panic("a boat couldn't be taken off") }
 
   _ = exec.stop(server, :kill, 0s)
   server = start_small()
