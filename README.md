@@ -53,6 +53,25 @@ low-water radius. Its `under_keel` is the ledge's depth less its draft. A ledge 
 the gap is less than the swing clearance and `under_keel` is less than the keel clearance, so a skiff
 may swing over one that a deeper boat must keep off. Every `hazards` lists those under `ledges`.
 
+## Hauling and launching
+A boat that's taken off stays with its mooring as `hauled`, until any boat goes on. One request puts
+it back with the same name, length, draft and chain.
+
+    call POST /moorings '{"number":3,"anchor":{"east":500,"north":0},"depth":30}'
+    call PATCH /moorings/3/boat '{"name":"Puffin","length":20,"draft":4,"chain":50}'
+
+    # In the fall. The mooring then shows a null boat, and Puffin as hauled.
+    call DELETE /moorings/3/boat
+    call GET /moorings/3
+
+    # In the spring.
+    call POST /moorings/3/boat/launch
+
+No room is kept for a hauled boat, and its waivers end, so a launch is judged as a new boat is. If it
+would have any hazard, it's held with 202, and the boat stays hauled. The owner can launch again once
+there's room, or send all four fields with the `longest_chain`. If it's only crowded, the harbormaster
+can accept it with a waiver.
+
 ## Taking back an account
 Any member can change their own password:
 
@@ -87,13 +106,14 @@ A diver may also own a mooring, and the harbormaster may do everything.
 | `PUT`, `DELETE /divers/:id` | harbormaster | Makes a member a diver, or ends that |
 | `GET /harbor` | members | |
 | `PATCH /harbor` | harbormaster | Any of `tide_range`, `swing_clearance`, `keel_clearance` |
-| `GET /moorings`, `/moorings/:number` | members | Each has its `boat`, its `swing` radii and its `hazards` |
+| `GET /moorings`, `/moorings/:number` | members | Each has its `boat`, its `hauled` boat, its `swing` radii and its `hazards` |
 | `GET /hazards` | members | The moorings that have any |
 | `POST /moorings` | harbormaster | `number`, `anchor`, `depth` |
 | `PATCH /moorings/:number` | harbormaster | Any of `depth`, `owner` (a member's id, or null) |
-| `DELETE /moorings/:number` | harbormaster | Only if it has no boat |
+| `DELETE /moorings/:number` | harbormaster | Only if it has no boat. A hauled one goes with it |
 | `PATCH /moorings/:number/boat` | its owner | Any of `name`, `length`, `draft`, `chain`, or all for a new boat. 200 is accepted. 202 is held, with `hazards` and `longest_chain` |
-| `DELETE /moorings/:number/boat` | its owner | |
+| `DELETE /moorings/:number/boat` | its owner | Takes the boat off, and keeps it as `hauled` |
+| `POST /moorings/:number/boat/launch` | its owner | Puts the hauled boat back, and replies as a change of boat does. 409 `nothing_hauled` if there's none |
 | `GET /proposals`, `/moorings/:number/proposal` | members | Held proposals, judged against the chart as it is now |
 | `DELETE /moorings/:number/proposal` | its owner | |
 | `POST /moorings/:number/proposal/accept` | harbormaster | The proposal's `id`, and if it needs one, `"waiver":{"neighbors":[2],"clearance":5}` |
@@ -112,7 +132,7 @@ each measurement's range.
 src/promises.stet has the terms that the claims use.
 
 **Of every route,** including any that's added later. These are in `State.rules`, in src/state.stet.
-All but the last two are also checked before each change is saved.
+All but the last three are also checked before each change is saved.
 
 - No change to a boat gives it a larger circle that crowds a neighbor without a waiver, a deeper
   draft that's too near the bottom, or a shorter chain that can't reach high water. A new boat has
@@ -120,8 +140,9 @@ All but the last two are also checked before each change is saved.
 - When a circle grows or a boat goes, its waivers end. The exceptions are one that the harbormaster
   sets in that same change, and one that's needed by a held proposal which they accept in it.
 - A waiver that's added, or given a new clearance, is for less room than the harbor then asks.
-- Nobody edits a field that isn't theirs. Even the harbormaster changes only one of a mooring's boat,
-  its anchor, or its depth and owner at a time, and can't remove a mooring from under a boat.
+- Nobody edits a field that isn't theirs, so only a mooring's owner or the harbormaster hauls or
+  launches its boat. Even the harbormaster changes only one of a mooring's boat (moored or hauled),
+  its anchor, or its depth and owner at a time, and can't remove a mooring from under a moored boat.
   Only the harbormaster charts, replaces or removes a ledge.
 - An anchor is moved only by a survey. A survey is charted under its diver's name, and is never
   altered, or removed while its mooring is there.
@@ -132,6 +153,8 @@ All but the last two are also checked before each change is saved.
   keel on the bottom at its own mooring.
 - No waiver is left without its two boats, and every held proposal describes a whole boat on a
   mooring that's there.
+- A boat that's taken off is kept exactly as it was, until a boat goes on its mooring or the mooring
+  is removed. No mooring has both a boat and a hauled one.
 
 **Of each edit** in src/chart.stet, which the routes call:
 
@@ -151,6 +174,9 @@ All but the last two are also checked before each change is saved.
 - An accepted proposal adds no crowding, grounding, short chain or threat from a ledge, and makes
   none worse. So two proposals are never both accepted if they clash, and no waiver lets one bring
   two circles to touch.
+- A launch charts exactly the hauled boat, and ends any held proposal, if that boat would have no
+  hazard. Otherwise it holds that same boat as the mooring's proposal, and changes nothing else. With
+  no hauled boat it's refused.
 - Nothing on the chart can refuse a survey of a mooring that's there, or a depth for it.
 - A waiver is granted exactly when it's between two boats that have that much room, and is for less
   than the harbor's clearance.
@@ -162,6 +188,7 @@ All but the last two are also checked before each change is saved.
 - A mooring is shown with just the hazards that it has, and a held proposal with just those that
   would hold it again. Each hazard's figures are right. A ledge is shown with just the moorings that
   it threatens.
+- A mooring is shown with exactly the hauled boat that it has.
 - No point of a ledge's line is nearer to an anchor than the distance that's used. Unless that's
   zero, one is less than a tenth farther. Telling whether an anchor is inside the line, which makes
   the distance zero, is only tested, and every claim about ledges rests on that.
@@ -182,7 +209,8 @@ this code means what's said above is only tested.
   fields in a reply.
 - src/outline.tests compares the distance to a ledge, and so what's inside one, with the model's, on
   drawn outlines that cross themselves, repeat corners and span the chart. The order of `ledges` and
-  `threatens` is only tested, as is opening a chart that was saved before there were ledges.
+  `threatens` is only tested, as is opening a chart that was saved before there were ledges or
+  hauled boats.
 - Reading and rounding a survey's position are only tested, on numbers that are drawn from all over
   the range, at and near each half, and written with and without an exponent.
 - Changing and resetting a password are only tested. src/accounts.tests tries every old token over
@@ -190,5 +218,5 @@ this code means what's said above is only tested.
 - Also tested: signing in, each role's routes, generated requests, simultaneous edits, crashes and
   disk faults, and that a survey is recorded on a full disk.
 - test/full_harbor.stet runs the built server on a full chart, and test/full_memory.stet has it
-  record surveys when its memory is full. test/full_ledges.stet adds 200 ledges of 30 corners to
-  3,000 boats, and prints how long each kind of request takes.
+  record surveys and haul a boat when its memory is full. test/full_ledges.stet adds 200 ledges of
+  30 corners to 3,000 boats, and prints how long each kind of request takes.
