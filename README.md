@@ -129,7 +129,9 @@ to 100 items. A chart holds 3,000 moorings, 10,000 waivers and 200 ledges, and s
 each measurement's range.
 
 ## What's proved
-src/promises.stet has the terms that the claims use.
+A boat is *new* only when it goes on an empty mooring. Sending another boat's figures for a mooring
+that has one is a change to the boat that's there, so it can keep that boat's hazards and waivers.
+src/promises.stet has the other terms that the claims use.
 
 **Of every route,** including any that's added later. These are in `State.rules`, in src/state.stet.
 All but the last three are also checked before each change is saved.
@@ -137,13 +139,13 @@ All but the last three are also checked before each change is saved.
 - No change to a boat gives it a larger circle that crowds a neighbor without a waiver, a deeper
   draft that's too near the bottom, or a shorter chain that can't reach high water. A new boat has
   none of those hazards. A survey, or a new depth, tide or clearance, may still reveal one.
-- When a circle grows or a boat goes, its waivers end. The exceptions are one that the harbormaster
-  sets in that same change, and one that's needed by a held proposal which they accept in it.
+- When a boat's circle grows or the boat is taken off, its waivers end, unless the harbormaster
+  grants one again in that same change, as when accepting a proposal.
 - A waiver that's added, or given a new clearance, is for less room than the harbor then asks.
 - Nobody edits a field that isn't theirs, so only a mooring's owner or the harbormaster hauls or
-  launches its boat. Even the harbormaster changes only one of a mooring's boat (moored or hauled),
-  its anchor, or its depth and owner at a time, and can't remove a mooring from under a moored boat.
-  Only the harbormaster charts, replaces or removes a ledge.
+  launches its boat, and only the harbormaster charts, replaces or removes a ledge. Even the
+  harbormaster's edit changes just one part of a mooring: its boat, its anchor, or its depth and
+  owner. Nobody removes a mooring from under a moored boat.
 - An anchor is moved only by a survey. A survey is charted under its diver's name, and is never
   altered, or removed while its mooring is there.
 - No change to a boat brings it under threat from a ledge, or leaves it nearer to or deeper over one
@@ -151,8 +153,8 @@ All but the last three are also checked before each change is saved.
   a threat.
 - Only a corrected position or depth brings two circles to touch, and only a corrected depth puts a
   keel on the bottom at its own mooring.
-- No waiver is left without its two boats, and every held proposal describes a whole boat on a
-  mooring that's there.
+- No waiver is left without its two boats. No held proposal is left without its mooring, or without
+  the boat that it would change.
 - A boat that's taken off is kept exactly as it was, until a boat goes on its mooring or the mooring
   is removed. No mooring has both a boat and a hauled one.
 
@@ -162,44 +164,55 @@ All but the last three are also checked before each change is saved.
   mooring's fields, held proposal and surveys. A waiver ends only if it's revoked, replaced or
   outgrown, or one of its boats goes.
 - Charting or removing a ledge changes that ledge and nothing else, and no other edit changes one.
-- A proposal is held exactly when it crowds a neighbor and grows at either tide, is too near the
-  bottom and gets deeper, has too short a chain and shortens it, or would be threatened by a ledge
-  and grows or gets deeper. A new boat is held for any hazard. One that's held is saved, and changes
-  nothing else.
+- A new boat is held exactly when it would have a hazard. Any other proposal is held exactly when the
+  boat would:
+  - crowd a neighbor, and its circle grows at either tide,
+  - be too near the bottom, and its draft deepens,
+  - have too short a chain, and the chain is shortened, or
+  - be threatened by a ledge, and its circle grows or its draft deepens.
+- A proposal that's held replaces any that the mooring had, and changes nothing else.
 - An accepted change ends the mooring's held proposal exactly when they set any of the same fields.
   So accepting one that's left can't undo that change.
-- The harbormaster's acceptance goes through exactly when it names the held proposal, and its waiver
-  covers whatever still holds that, which can only be crowding. It charts the boat that was
-  proposed, and grants waivers only for the neighbors that need one.
-- An accepted proposal adds no crowding, grounding, short chain or threat from a ledge, and makes
-  none worse. So two proposals are never both accepted if they clash, and no waiver lets one bring
-  two circles to touch.
-- A launch charts exactly the hauled boat, and ends any held proposal, if that boat would have no
-  hazard. Otherwise it holds that same boat as the mooring's proposal, and changes nothing else. With
-  no hauled boat it's refused.
+- The harbormaster's acceptance goes through exactly when it names the held proposal, and nothing
+  still holds that but crowding which its waiver covers. It charts the boat that was proposed, and
+  grants waivers only for the neighbors that need one.
+- An accepted proposal adds no hazard and makes none worse, though a waiver may let it come closer to
+  a neighbor than the harbor's clearance. So two proposals are never both accepted if they clash, and
+  no waiver lets one bring two circles to touch.
+- If the hauled boat would have no hazard, a launch charts exactly that boat, and ends any held
+  proposal. Otherwise that same boat is held as a proposal. With no hauled boat, a launch is refused.
 - Nothing on the chart can refuse a survey of a mooring that's there, or a depth for it.
 - A waiver is granted exactly when it's between two boats that have that much room, and is for less
   than the harbor's clearance.
 
-**Of what's reported,** up to the records in src/views.stet:
+**Of what's reported** for one mooring, proposal or ledge, before it's written as JSON:
 
 - With its longest workable chain, a held proposal would be accepted, crowd nobody, be threatened by
-  no ledge and reach high water. That's so of no longer chain, and of none at all if none is reported.
+  no ledge and reach high water. No longer chain would do all that. If none is reported, none would.
 - A mooring is shown with just the hazards that it has, and a held proposal with just those that
   would hold it again. Each hazard's figures are right. A ledge is shown with just the moorings that
   it threatens.
 - A mooring is shown with exactly the hauled boat that it has.
-- No point of a ledge's line is nearer to an anchor than the distance that's used. Unless that's
-  zero, one is less than a tenth farther. Telling whether an anchor is inside the line, which makes
-  the distance zero, is only tested, and every claim about ledges rests on that.
-- The radii that are shown for low and high water are the least that the chain can't get past. No
+- The distance from an anchor to a ledge's line is exact, rounded down to a tenth.
+- The radii that are shown are the boat's full reach at low and high water, rounded up to a tenth. No
   tide makes a circle wider than at low water, and circles with a gap between them share no spot.
 
-**Where the proofs stop.** They take the store's tables and the caller's identity and role on trust,
-and say nothing of a call that panics or runs out of time. They don't say that a route makes the edit
-that was asked for, or sends its result. Of the rules for every route, the first, fourth and fifth
-are proved as src/state.stet, src/safeguards.stet and src/access.stet spell them out in code. That
-this code means what's said above is only tested.
+**Where the proofs stop.**
+
+- They trust the store, and who the caller is and what role they have. They say nothing of a call
+  that panics or runs out of time.
+- An edit that's allowed above is still refused if it would pass the chart's limit of moorings,
+  waivers or ledges, or if the store is full. A survey is then recorded only while a small reserve
+  lasts.
+- It's only tested that a route makes the edit that was asked for and sends its result, and that a
+  list leaves nothing out. So a mooring's hazards are proved, but not that `GET /hazards` lists every
+  mooring that has one.
+- Every rule about ledges rests on two steps that are only tested: placing the corners relative to
+  the anchor, and telling whether the anchor is inside the outline, which makes the distance zero.
+- Three rules for every route are proved only as the server's own checks word them: those on a larger
+  circle, deeper draft or shorter chain, on who edits which field, and on surveys. That those checks
+  mean what's said above is only tested. They're in src/state.stet, src/safeguards.stet and
+  src/access.stet.
 
 ## What's only tested, or checked as it runs
 - The chart's size is checked before every change is saved.
