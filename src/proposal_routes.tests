@@ -124,3 +124,90 @@ test "the harbormaster accepts only the proposal that they read, and needs no wa
       == 200
   })
 }
+
+fn propose(caller: TestClient, changes: Str) -> Reply { caller.patch("/moorings/1/boat", changes) }
+
+// The change is refused for leaving out just these fields, and nothing changes.
+fn expect_left_out(caller: TestClient, changes: Str, fields: [Str]) {
+  before = (caller.get("/moorings").body, caller.get("/proposals").body)
+  refused = propose(caller, changes)
+  expect refused.status() == 409 and refused.text_at("error") == "leaves_out"
+  message = refused.text_at("message")
+  for field in ["name", "length", "draft", "chain"] {
+    expect message.contains(field) == fields.has(field)
+  }
+
+  expect message.contains("send") and message.contains("withdraw")
+  expect (caller.get("/moorings").body, caller.get("/proposals").body) == before
+}
+
+test "the longest chain isn't taken without the new length that was held with it" {
+  with_server(() => {
+    (hal, ann, bo) = two_neighbors(apart: 162)
+    held = propose(ann, `{"length":40,"chain":90}`)
+    expect held.status() == 202 and held.json_at("longest_chain") == "60.0"
+    expect_left_out(ann, `{"chain":60}`, ["length"])
+    expect_left_out(ann, `{"chain":85}`, ["length"])
+    expect_left_out(hal, `{"chain":60}`, ["length"])
+
+    expect propose(ann, `{"name":"Petrel"}`).status() == 200
+    expect ann.get("/moorings/1/proposal").text_at("id") == held.text_at("id")
+
+    accepted = propose(ann, `{"length":40,"chain":60}`)
+    expect accepted.status() == 200 and accepted.json_at("swing.low_water") == "92.0"
+    expect ann.get("/moorings/1/proposal").status() == 404
+
+    crowding = bo.patch("/moorings/2/boat", `{"chain":67}`)
+    expect crowding.status() == 202 and crowding.json_at("hazards.crowding.0.gap") == "-10.0"
+    expect crowding.json_at("longest_chain") == "50.0"
+  })
+}
+
+test "a change needs only the fields in which the held proposal differs, with any value" {
+  with_server(() => {
+    (_, ann, _) = two_neighbors(apart: 162)
+    held = propose(ann, `{"name":"Tern","length":20,"draft":4,"chain":90}`)
+    expect held.status() == 202 and held.json_at("longest_chain") == "78.0"
+    expect propose(ann, `{"chain":78}`).status() == 200
+
+    expect propose(ann, `{"length":40,"chain":90}`).status() == 202
+    expect propose(ann, `{"length":20,"chain":60}`).status() == 200
+    expect ann.get("/moorings/1/proposal").status() == 404
+
+    expect propose(ann, `{"length":40,"chain":90}`).status() == 202
+    expect ann.delete("/moorings/1/proposal").status() == 204
+    accepted = propose(ann, `{"chain":55}`)
+    expect accepted.status() == 200 and accepted.json_at("boat.length") == "20.0"
+  })
+}
+
+test "a change that would be held in a proposal's place has to give that one's fields too" {
+  with_server(() => {
+    (_, ann, bo) = two_neighbors(apart: 162)
+    id = propose(ann, `{"chain":90}`).text_at("id")
+    expect_left_out(ann, `{"draft":29.5}`, ["chain"])
+    expect propose(bo, `{"draft":29.5}`).status() == 403
+    expect propose(ann, `{"draft":5}`).status() == 200
+    expect ann.get("/moorings/1/proposal").text_at("id") == id
+
+    expect propose(ann, `{"draft":29.5,"chain":50}`).status() == 202
+    expect ann.get("/moorings/1/proposal").json_at("changes") == `{"draft":29.5,"chain":50.0}`
+    expect ann.delete("/moorings/1/boat").status() == 204
+    expect ann.get("/moorings/1/proposal").status() == 404
+  })
+}
+
+test "every field that's left out is named, unless the change is refused for something else" {
+  with_server(() => {
+    (_, ann, _) = two_neighbors(apart: 162)
+    loon = `{"name":"Loon","length":40,"draft":5,"chain":90}`
+    expect propose(ann, loon).status() == 202
+    expect_left_out(ann, `{"chain":60}`, ["name", "length", "draft"])
+    expect_left_out(ann, `{"name":"Tern","draft":4}`, ["length", "chain"])
+    expect propose(ann, `{"chain":60.25}`).status() == 400
+
+    expect ann.delete("/moorings/1/boat").status() == 204
+    expect propose(ann, loon).status() == 202
+    expect propose(ann, `{"chain":60}`).text_at("error") == "incomplete_boat"
+  })
+}
