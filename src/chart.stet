@@ -130,6 +130,11 @@ pub fn Chart.propose(edit self, number: Number, proposal: Proposal) -> Bool {
     promises.would_keep(older.changes, proposal.changes, @moorings.row(number)?.boat)
   }
 
+  // The harm: a figure that was waiting in a proposal is lost to a change that never gave it.
+  claim if (old self).held.row(number) is some(older) and @held.row(number) != older {
+    promises.supersedes(proposal.changes, older.changes, (old self).moorings.row(number)?.boat)
+  }
+
   if not @try_boat(number, @proposed_boat(number, proposal.changes), offer: none) {
     @held.put(number, proposal)
     return false

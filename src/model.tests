@@ -178,18 +178,28 @@ fn Model.try_changes(edit self, number: Int, changes: Changes, offer: (List<Int>
 }
 
 pub fn Model.propose(edit self, number: Int, changes: Changes) -> Int {
-  is_accepted = @try_changes(number, changes, none) else return 400
-  edit berth = @berths[number]
-  if not is_accepted {
-    berth.held = changes
-    return 202
+  var after = copy self
+  is_accepted = after.try_changes(number, changes, none) else return 400
+  Berth { boat, held, .. } = copy @berths[number]
+  if held is some(waiting)
+      and (not is_accepted or waiting.fields().any(field => changes.fields().has(field))) {
+    if not waiting.differences(boat).all(field => changes.fields().has(field)) { return 409 }
+    after.berths[number].held = none
   }
 
-  if berth.held is some(held) and held.fields().any(field => changes.fields().has(field)) {
-    berth.held = none
-  }
+  if not is_accepted { after.berths[number].held = changes }
+  self = after
+  if is_accepted { 200 } else { 202 }
+}
 
-  200
+fn Changes.differences(self, boat: Boat?) -> List<Int> {
+  are_same = [
+    @name == boat?.name,
+    @length == boat?.length,
+    @draft == boat?.draft,
+    @chain == boat?.chain,
+  ]
+  @fields().filter(field => not are_same[field])
 }
 
 fn Changes.fields(self) -> List<Int> {

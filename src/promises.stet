@@ -379,6 +379,12 @@ pub spec fn would_keep(older: BoatChanges, newer: BoatChanges, boat: Boat?) -> B
   newer.applied_to(older.applied_to(boat)) == older.applied_to(boat)
 }
 
+// Whether `newer` gives the same boat whether or not `older` was applied first, so that nothing is
+// lost by forgetting `older`.
+pub spec fn supersedes(newer: BoatChanges, older: BoatChanges, boat: Boat?) -> Bool {
+  newer.applied_to(older.applied_to(boat)) == newer.applied_to(boat)
+}
+
 // Each waiver that's left is between two boats that kept their circles, unless the harbormaster
 // has just granted it.
 pub spec fn no_waiver_is_outgrown(before: Chart, after: Chart, by_harbormaster: Bool) -> Bool {
