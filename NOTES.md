@@ -24,6 +24,8 @@
 10. Only the harbormaster charts or removes a ledge.
 11. A launched boat has exactly the name, length, draft and chain that it was hauled with.
 12. Only a mooring's owner or the harbormaster launches its boat.
+13. No change to my boat ends or replaces my held proposal unless it gives every field that the
+    proposal would have changed.
 
 ## Other rules
 - A new chart has a tide range of 10 feet, a swing clearance of 10 and a keel clearance of 1, until
@@ -54,6 +56,9 @@
 - A mooring has at most one held proposal. It ends when another is held, when an accepted change
   sets one of the same fields, when the boat is taken off, or when the mooring changes owner. The
   harbormaster's edit of the boat ends it just as its owner's would, and the owner isn't told.
+- A change of boat that would end or replace the held proposal has to give every field in which that
+  differs from the charted boat, with any value, whoever sends it. Otherwise it gets 409 `leaves_out`,
+  which names those that are missing. That comes after a 400, a 404 or a 403.
 - A held proposal isn't accepted by itself once there's room. The owner sends it again, or the
   harbormaster accepts it.
 - An acceptance is judged against the chart as it is then, within the waiver that's named. So the

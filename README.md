@@ -33,6 +33,11 @@ and `DATA` change those. In another shell:
     call POST /moorings/2/surveys '{"anchor":{"east":100,"north":0}}'
     call GET /hazards
 
+A mooring has one held proposal at a time. A change that sets any of the same fields ends it, and one
+that's held too replaces it. Either has to give every field that the proposal would have changed, or
+it gets 409 `leaves_out`. So if `{"length":40,"chain":90}` is held with a `longest_chain` of 60, send
+`{"length":40,"chain":60}`, or withdraw the proposal first.
+
 ## Charting a ledge
 The harbormaster gives its outline, and the least water over it at low tide. A negative depth dries.
 
@@ -111,7 +116,7 @@ A diver may also own a mooring, and the harbormaster may do everything.
 | `POST /moorings` | harbormaster | `number`, `anchor`, `depth` |
 | `PATCH /moorings/:number` | harbormaster | Any of `depth`, `owner` (a member's id, or null) |
 | `DELETE /moorings/:number` | harbormaster | Only if it has no boat. A hauled one goes with it |
-| `PATCH /moorings/:number/boat` | its owner | Any of `name`, `length`, `draft`, `chain`, or all for a new boat. 200 is accepted. 202 is held, with `hazards` and `longest_chain` |
+| `PATCH /moorings/:number/boat` | its owner | Any of `name`, `length`, `draft`, `chain`, or all for a new boat. 200 is accepted. 202 is held, with `hazards` and `longest_chain`. 409 `leaves_out` if it would lose part of a held proposal |
 | `DELETE /moorings/:number/boat` | its owner | Takes the boat off, and keeps it as `hauled` |
 | `POST /moorings/:number/boat/launch` | its owner | Puts the hauled boat back, and replies as a change of boat does. 409 `nothing_hauled` if there's none |
 | `GET /proposals`, `/moorings/:number/proposal` | members | Held proposals, judged against the chart as it is now |
@@ -164,8 +169,11 @@ All but the last three are also checked before each change is saved.
   mooring's fields, held proposal and surveys. A waiver ends only if it's revoked, replaced or
   outgrown, or one of its boats goes.
 - Charting or removing a ledge changes that ledge and nothing else, and no other edit changes one.
-- A new boat is held exactly when it would have a hazard. Any other proposal is held exactly when the
-  boat would:
+- A change of boat never ends or replaces a held proposal without giving every field that the
+  proposal would have changed. One that would is refused, and changes nothing. No other is refused,
+  if its mooring is there and it describes a whole boat. The refusal's message is only tested.
+- A new boat is held exactly when it would have a hazard. Any other proposal that isn't refused is
+  held exactly when the boat would:
   - crowd a neighbor, and its circle grows at either tide,
   - be too near the bottom, and its draft deepens,
   - have too short a chain, and the chain is shortened, or

@@ -55,7 +55,8 @@ test "a change that crowds a neighbor is held, and the chart stays as it was" {
     expect held.status() == 202 and held.text_at("status") == "held"
     expect held.json_at("hazards.crowding") == `[{"neighbor":2,"gap":9.9,"needed":10.0}]`
     expect ann.get("/moorings").body == before
-    expect ann.patch("/moorings/1/boat", `{"length":25}`).text_at("status") == "accepted"
+    expect ann.patch("/moorings/1/boat", `{"name":"Puffin","length":25}`).text_at("status")
+      == "accepted"
   })
 }
 
@@ -64,7 +65,8 @@ test "a change that would touch bottom, or leave the chain short, is held" {
     ann = moor(harbormaster(), "ann", 1, east: 0)
     expect ann.patch("/moorings/1/boat", `{"draft":29.1}`).json_at("hazards.grounding.under_keel")
       == "0.9"
-    expect ann.patch("/moorings/1/boat", `{"chain":39.9}`).json_at("hazards.short_chain.needed")
+    expect ann.patch("/moorings/1/boat", `{"draft":4,"chain":39.9}`)
+        .json_at("hazards.short_chain.needed")
       == "40.0"
     expect ann.patch("/moorings/1/boat", `{"draft":29,"chain":40}`).status() == 200
   })
@@ -82,7 +84,7 @@ test "a boat that has hazards may be changed in ways that make them no worse" {
     }
 
     expect ann.patch("/moorings/1/boat", `{"chain":49.1}`).status() == 202
-    expect ann.patch("/moorings/1/boat", `{"draft":3.6}`).status() == 202
+    expect ann.patch("/moorings/1/boat", `{"draft":3.6,"chain":49}`).status() == 202
   })
 }
 
@@ -134,7 +136,8 @@ test "no chain is offered for a boat that's too long or too deep" {
     // High water needs 40 feet of chain, which reaches 26.5 at low water.
     expect ann.patch("/moorings/1/boat", `{"length":33.5}`).json_at("longest_chain") == "40.0"
     expect ann.patch("/moorings/1/boat", `{"length":33.6}`).json_at("longest_chain") == "null"
-    expect ann.patch("/moorings/1/boat", `{"draft":30}`).json_at("longest_chain") == "null"
+    expect ann.patch("/moorings/1/boat", `{"length":20,"draft":30}`).json_at("longest_chain")
+      == "null"
   })
 }
 

@@ -109,7 +109,8 @@ pub fn Chart.propose(edit self, number: Number, proposal: Proposal) -> Bool {
   claim promises.others_are_unchanged(old self, self, number)
   claim identical(@surveys, (old self).surveys)
   claim if (old self).moorings.row(number) is some(was)
-      and proposal.changes.applied_to(was.boat) is some(boat) {
+      and proposal.changes.applied_to(was.boat) is some(boat)
+      and not promises.leaves_out(old self, number, proposal.changes, boat) {
     succeeds
       and result == promises.is_acceptable(old self, number, boat, none)
       and if result {
@@ -135,16 +136,30 @@ pub fn Chart.propose(edit self, number: Number, proposal: Proposal) -> Bool {
     promises.supersedes(proposal.changes, older.changes, (old self).moorings.row(number)?.boat)
   }
 
-  if not @try_boat(number, @proposed_boat(number, proposal.changes), offer: none) {
+  proposed = @proposed_boat(number, proposal.changes)
+  overlaps = @held.get(number) is some(earlier) and earlier.changes.overlaps(proposal.changes)
+  if overlaps { @check_none_left_out(number, proposal.changes) }
+  if not @try_boat(number, proposed, offer: none) {
+    @check_none_left_out(number, proposal.changes)
     @held.put(number, proposal)
     return false
   }
 
-  if @held.get(number) is some(earlier) and earlier.changes.overlaps(proposal.changes) {
-    @drop_proposal(number)
-  }
-
+  if overlaps { @drop_proposal(number) }
   true
+}
+
+// Fails unless these changes may take the place of the mooring's held proposal, if it has one.
+fn Chart.check_none_left_out(self, number: Number, changes: BoatChanges) {
+  earlier = @held.get(number) else return
+  missing = changes.leaves_out(earlier.changes, @mooring(number).boat)
+  first = missing.first() else return
+  var fields: error.Sentence = "{first}"
+  for field in missing[1..] { fields = "{fields}, {field}" }
+  fail error.conflict(
+    "this leaves out the held proposal's {fields}: send each too, or withdraw the proposal",
+    code: "leaves_out",
+  )
 }
 
 // Accepts the mooring's held proposal, unless something that the offer doesn't cover still holds

@@ -250,6 +250,7 @@ test "a threatened boat is held if it's worse in any way, though it's better in 
     ] {
       held = propose(ann, changes)
       expect held.status() == 202 and held.int_at("hazards.ledges.size") == 1
+      expect ann.delete("/moorings/1/proposal").status() == 204
     }
 
     // The ledge would still threaten this one, but only its short chain holds it.

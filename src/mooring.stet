@@ -91,6 +91,22 @@ pub fn BoatChanges.overlaps(self, other: BoatChanges) -> Bool {
     or (@chain is not none and other.chain is not none)
 }
 
+pub type BoatField = name | length | draft | chain
+
+// The fields that `held` would change on this boat, and that these changes don't give.
+pub fn BoatChanges.leaves_out(self, held: BoatChanges, boat: Boat?) -> List<BoatField> {
+  var missing = List<BoatField>()
+  if is_left_out(@name, held.name, boat?.name) { missing.push(:name) }
+  if is_left_out(@length, held.length, boat?.length) { missing.push(:length) }
+  if is_left_out(@draft, held.draft, boat?.draft) { missing.push(:draft) }
+  if is_left_out(@chain, held.chain, boat?.chain) { missing.push(:chain) }
+  missing
+}
+
+fn is_left_out<T: Equal>(given: T?, held: T?, charted: T?) -> Bool {
+  given is none and held is not none and held != charted
+}
+
 pub data Proposal { id: Text, changes: BoatChanges, proposed_at: Moment }
 
 // Two moorings, with the lower number first.

@@ -374,6 +374,19 @@ pub spec fn still_held(held: Proposal?, accepted: BoatChanges) -> Proposal? {
   if are_apart { held } else { none }
 }
 
+// The change, which would give this boat, would end or replace the mooring's held proposal, and
+// doesn't give each field in which that differs from the charted boat.
+pub spec fn leaves_out(chart: Chart, number: Number, changes: BoatChanges, boat: Boat) -> Bool {
+  waiting = chart.held.row(number) else return false
+  (held, charted) = (waiting.changes, chart.moorings.row(number)?.boat)
+  gives_each = (changes.name is not none or held.name is none or held.name == charted?.name)
+    and (changes.length is not none or held.length is none or held.length == charted?.length)
+    and (changes.draft is not none or held.draft is none or held.draft == charted?.draft)
+    and (changes.chain is not none or held.chain is none or held.chain == charted?.chain)
+  is_kept = is_acceptable(chart, number, boat, none) and still_held(waiting, changes) is not none
+  not gives_each and not is_kept
+}
+
 // Whether the boat would still have all that `newer` set, if `older` were applied to it.
 pub spec fn would_keep(older: BoatChanges, newer: BoatChanges, boat: Boat?) -> Bool {
   newer.applied_to(older.applied_to(boat)) == older.applied_to(boat)

@@ -29,8 +29,8 @@ test "a held proposal is merged with edits of other fields, and replaced by the 
     _ = ann.patch("/moorings/1/boat", `{"chain":78}`)
     expect ann.patch("/moorings/1/boat", `{"length":12}`).status() == 200
     expect ann.get("/moorings/1/proposal").json_at("hazards.crowding.0.gap") == "-14.0"
-    _ = ann.patch("/moorings/1/boat", `{"draft":30}`)
-    expect ann.get("/moorings/1/proposal").json_at("changes") == `{"draft":30.0}`
+    _ = ann.patch("/moorings/1/boat", `{"draft":30,"chain":50}`)
+    expect ann.get("/moorings/1/proposal").json_at("changes") == `{"draft":30.0,"chain":50.0}`
   })
 }
 
