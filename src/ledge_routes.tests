@@ -26,6 +26,48 @@ test "a ledge is charted, replaced whole, and removed" {
   })
 }
 
+// A rock at depth 0, due east or west of the origin, as ledge 1.
+fn chart_rock(hal: TestClient, name: Str, east: Int) -> Reply {
+  rock = json.object().put("east", east).put("north", 0).finish()
+  hal.put(
+    "/ledges/1",
+    json.object().put("name", name).put("depth", 0).raw("outline", "[{rock}]").finish(),
+  )
+}
+
+test "a ledge isn't replaced by one with another name, until it's removed" {
+  with_server(() => {
+    (hal, ann, _) = two_neighbors(apart: 162)
+    charted = chart_rock(hal, "The Hen", east: -30)
+    expect charted.json_at("threatens") == "[1]"
+    for name in ["The Chick", "the hen", "The Hen "] {
+      refused = chart_rock(hal, name, east: 900)
+      expect refused.status() == 409 and refused.text_at("error") == "number_taken"
+    }
+
+    expect hal.put("/ledges/1", `{"name":"The Chick","depth":0,"outline":[]}`).status() == 400
+    expect ann.get("/ledges/1").body == charted.body
+    expect threats_to(ann, 1) == `[{"ledge":1,"gap":-30.0,"under_keel":-4.0}]`
+
+    moved = chart_rock(hal, "The Hen", east: -300)
+    expect moved.status() == 200 and moved.json_at("threatens") == "[]"
+    expect hal.delete("/ledges/1").status() == 204
+    expect chart_rock(hal, "The Chick", east: 900).status() == 200
+  })
+}
+
+test "of two ledges that are charted under one number at once, just one is taken" {
+  with_server(() => {
+    (hal, names) = (harbormaster(), ["The Hen", "The Chick"])
+    statuses = simulate(only: [], () => tasks.map_index(2, i => {
+      chart_rock(hal, names[i], east: 0).status()
+    }))
+
+    expect statuses.sorted() == [200, 409]
+    expect hal.get("/ledges/1").text_at("name") == names[if statuses[0] == 200 { 0 } else { 1 }]
+  })
+}
+
 test "every member reads a ledge, and only the harbormaster charts or removes one" {
   with_server(() => {
     (hal, ann) = one_boat()
