@@ -203,7 +203,8 @@ fn Run.chart_ledge(edit self, number: Int, mooring: Int) {
     })
   }
 
-  ledge = Ledge { name: "Hen", depth: @pick<Feet>([-2, 4.5, 5, 20]), outline }
+  name = @pick<Text>(["Hen", "Hen", "Hen", "hen"])
+  ledge = Ledge { name, depth: @pick<Feet>([-2, 4.5, 5, 20]), outline }
   expect @hal.put("/ledges/{number}", json.encode(ledge)).status()
     == @model.chart_ledge(number, ledge)
 }

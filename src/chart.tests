@@ -131,6 +131,17 @@ test "a threatened boat may be eased, but may not grow at either tide, deepen or
   expect rule_broken_by_boat(chart, 2, tern) == ledge_rule
 }
 
+test "a ledge may be corrected or removed, but another may not take its place" {
+  chart = beside_rock(distance: 30, depth: 0)
+  moved = Ledge { name: "Hen", depth: 3, outline: [at(900)] }
+  other = Ledge { ..moved, name: each<Text>("Chick", "hen") }
+  expect broken_rule(chart, edited => edited.ledges.put(1, moved)) is none
+  expect broken_rule(chart, edited => edited.ledges.remove(1)) is none
+  expect broken_rule(chart, edited => edited.ledges.put(2, other)) is none
+  expect broken_rule(chart, edited => edited.ledges.put(1, other))
+    == "a ledge is replaced only under its own name"
+}
+
 fn waived_neighbors(gap: Coordinate) -> Chart {
   var chart = neighbors(gap)
   chart.grant_waiver(1, 2, Waiver { clearance: 5 })

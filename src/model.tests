@@ -279,6 +279,7 @@ pub fn Model.revoke(edit self, a: Int, b: Int) -> Int {
 }
 
 pub fn Model.chart_ledge(edit self, number: Int, ledge: Ledge) -> Int {
+  if @ledges.get(number) is some(charted) and charted.name != ledge.name { return 409 }
   @ledges[number] = ledge
   200
 }

@@ -101,6 +101,14 @@ pub State is saved_state.Stored {
     )
     proved require kept_anchors
 
+    ledges_stay = ledges.all_changes(before.chart.ledges, (_, old_row, new_row) => {
+      (some(was), some(now)) = (old_row, new_row) else return true
+      now.name == was.name
+    })
+
+    kept_ledges = tx.keeps_rule("a ledge is replaced only under its own name", ledges_stay)
+    proved require kept_ledges
+
     tx.guard_rule(
       "the chart has at most 3,000 moorings",
       moorings.size() <= max_moorings,
