@@ -26,6 +26,7 @@
 12. Only a mooring's owner or the harbormaster launches its boat.
 13. No change to my boat ends or replaces my held proposal unless it gives every field that the
     proposal would have changed.
+14. A ledge leaves the chart only when it's removed, or replaced under its own name.
 
 ## Other rules
 - A new chart has a tide range of 10 feet, a swing clearance of 10 and a keel clearance of 1, until

@@ -53,6 +53,10 @@ The harbormaster gives its outline, and the least water over it at low tide. A n
 An outline is 1 to 30 positions, joined in order and the last to the first, so one is a rock and two
 are a bar. The ledge is that line and all inside it.
 
+Charting under a number that's in use replaces that ledge only if the name is exactly the same, and
+otherwise gets 409 `number_taken`. So to rename a ledge, remove it first. A slip of a number between
+two ledges of one name isn't caught.
+
 A boat's `gap` is the distance from its anchor to the ledge's nearest point, rounded down, less its
 low-water radius. Its `under_keel` is the ledge's depth less its draft. A ledge threatens a boat when
 the gap is less than the swing clearance and `under_keel` is less than the keel clearance, so a skiff
@@ -127,7 +131,7 @@ A diver may also own a mooring, and the harbormaster may do everything.
 | `GET /waivers` | members | |
 | `PUT`, `DELETE /waivers/:number/:neighbor` | harbormaster | `clearance`, which has to be less than the harbor's, and replaces it for that pair while it's the smaller |
 | `GET /ledges`, `/ledges/:number` | members | Each has the moorings that it `threatens` |
-| `PUT`, `DELETE /ledges/:number` | harbormaster | `name`, `depth`, `outline`. Adds a ledge, or replaces it whole |
+| `PUT`, `DELETE /ledges/:number` | harbormaster | `name`, `depth`, `outline`. Adds a ledge, or replaces the one of that name whole. 409 `number_taken` if the number is another's |
 
 A list returns `items` and `next`. Pass `next` as `?from=` for the following page, and `limit` for up
 to 100 items. A chart holds 3,000 moorings, 10,000 waivers and 200 ledges, and src/feet.stet has
@@ -156,6 +160,7 @@ All but the last three are also checked before each change is saved.
 - No change to a boat brings it under threat from a ledge, or leaves it nearer to or deeper over one
   that threatens it, whatever is waived. A ledge, a survey, a depth or a clearance may still reveal
   a threat.
+- A ledge is replaced only by one with exactly its name.
 - Only a corrected position or depth brings two circles to touch, and only a corrected depth puts a
   keel on the bottom at its own mooring.
 - No waiver is left without its two boats. No held proposal is left without its mooring, or without
@@ -169,6 +174,7 @@ All but the last three are also checked before each change is saved.
   mooring's fields, held proposal and surveys. A waiver ends only if it's revoked, replaced or
   outgrown, or one of its boats goes.
 - Charting or removing a ledge changes that ledge and nothing else, and no other edit changes one.
+  Charting is refused exactly when a ledge with another name has that number.
 - A change of boat never ends or replaces a held proposal without giving every field that the
   proposal would have changed. One that would is refused, and changes nothing. No other is refused,
   if its mooring is there and it describes a whole boat. The refusal's message is only tested.

@@ -362,10 +362,20 @@ pub fn Chart.revoke_waiver(edit self, a: Number, b: Number) {
 // Fails with 404 if there's no such ledge.
 pub fn Chart.ledge(self, number: Number) -> Ledge { error.found(@ledges.get(number)) }
 
-// Adds the ledge or replaces it, whatever boats it threatens.
+// Adds the ledge or replaces it, whatever boats it threatens. The name has to match, so that no
+// ledge drops off the chart by a slip of a number.
 pub fn Chart.set_ledge(edit self, number: Number, take ledge: Ledge) {
   claim identical(self, Chart { ..old self, ledges: @ledges })
-  claim promises.sets_only_ledge(old self, self, number, ledge)
+  claim fails == ((old self).ledges.row(number) is some(was) and was.name != ledge.name)
+  claim if succeeds {
+    promises.sets_only_ledge(old self, self, number, ledge)
+  } else {
+    identical(self, old self)
+  }
+
+  if @ledges.get(number) is some(charted) and charted.name != ledge.name {
+    fail error.conflict("a ledge with another name has that number", code: "number_taken")
+  }
 
   @ledges.put(number, ledge)
 }

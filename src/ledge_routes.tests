@@ -15,10 +15,10 @@ test "a ledge is charted, replaced whole, and removed" {
     expect charted.status() == 200 and charted.int_at("outline.size") == 4
     expect ann.get("/ledges/1").body == charted.body
 
-    rock = `{"name":"Chick","depth":-60,"outline":[{"east":300.5,"north":-1}]}`
+    rock = `{"name":"Ledge","depth":-60,"outline":[{"east":300.5,"north":-1}]}`
     expect hal.put("/ledges/1", rock).status() == 200
     expect ann.get("/ledges").json_at("items")
-      == `[{"number":1,"name":"Chick","depth":-60.0,"outline":[{"east":300.5,"north":-1.0}],"threatens":[]}]`
+      == `[{"number":1,"name":"Ledge","depth":-60.0,"outline":[{"east":300.5,"north":-1.0}],"threatens":[]}]`
 
     expect hal.delete("/ledges/1").status() == 204
     expect ann.get("/ledges/1").status() == 404
