@@ -141,6 +141,84 @@ test "a password can be changed when the disk is too full for an owner's edit" {
   })
 }
 
+fn log_out_everywhere(client: TestClient) -> Reply { client.post("/logout/all", "") }
+
+fn guess_until_refused(thief: TestClient) {
+  expect any guess in 0..=10 {
+    change(thief, "guess number {guess}", "stolen goods").status() == 429
+  }
+}
+
+test "a member logs out everywhere while a thief uses up the guesses, and then changes password" {
+  with_server(() => {
+    (hal, thief, bo) = two_neighbors(apart: 162)
+    id = hal.get("/moorings/1").text_at("owner")
+    second = holder_of(try_login("ann", "ann password"))
+    guess_until_refused(thief)
+
+    last_guess = Clock.monotonic()
+    expect log_out_everywhere(second).status() == 204 and Clock.monotonic() - last_guess < 1s
+    for ended in [thief, second] {
+      expect not gets_in(ended) and log_out_everywhere(ended).status() == 401
+      expect change(ended, "ann password", "a new password").status() == 401
+    }
+
+    expect gets_in(bo) and gets_in(hal)
+    back = try_login("ann", "ann password")
+    expect back.text_at("id") == id
+    expect holder_of(back).patch("/moorings/1/boat", `{"chain":45}`).status() == 200
+
+    // The thief's guesses still count.
+    expect change(holder_of(back), "ann password", "a new password").status() == 429
+    wait(31s - (Clock.monotonic() - last_guess))
+    expect change(holder_of(back), "ann password", "a new password").status() == 200
+
+    power_loss()
+    start([])
+    expect not gets_in(thief) and not gets_in(second)
+    expect log_out_everywhere(anonymous()).status() == 401
+  })
+}
+
+test "guesses that are under way don't hold up logging out everywhere" {
+  with_server(() => {
+    (thief, ann) = (sign_up("ann").client, holder_of(try_login("ann", "ann password")))
+    _ = tasks.map_index(21, 21, i => {
+      if i < 20 { return change(thief, "guess number {i}", "stolen goods") }
+      wait(2s)
+      began = Clock.monotonic()
+      reply = log_out_everywhere(ann)
+      expect reply.status() == 204 and Clock.monotonic() - began < 1s and not gets_in(thief)
+      reply
+    })
+  })
+}
+
+test "a member logs out everywhere when the disk is too full for an owner's edit" {
+  with_server(() => {
+    thief = moor(harbormaster(), "ann", 1, east: 0)
+    ann = holder_of(try_login("ann", "ann password"))
+    main_host().edit_disk(disk => disk.free_bytes = 0)
+    expect ann.patch("/moorings/1/boat", `{"chain":45}`).status() == 507
+    expect log_out_everywhere(ann).status() == 204
+    expect not gets_in(thief) and not gets_in(ann)
+    expect gets_in(holder_of(try_login("ann", "ann password")))
+  })
+}
+
+// A thief shares the member's keys, so could use one up, or have its reply sent with nothing done.
+test "logging out everywhere works under an idempotency key that has been used" {
+  with_server(() => {
+    thief = moor(harbormaster(), "ann", 1, east: 0).with_header("idempotency-key", "1")
+    expect thief.patch("/moorings/1/boat", `{"chain":45}`).status() == 200
+    for _ in 0..2 {
+      ann = holder_of(try_login("ann", "ann password"))
+      expect log_out_everywhere(ann.with_header("idempotency-key", "1")).status() == 204
+      expect not gets_in(ann) and not gets_in(thief)
+    }
+  })
+}
+
 // The settings stay for later starts, until `start_as_usual`.
 fn start_with_reset(password: Str) {
   start(["HARBORMASTER_RESET=yes", "HARBORMASTER_PASSWORD={password}"])
