@@ -206,6 +206,19 @@ test "a member logs out everywhere when the disk is too full for an owner's edit
   })
 }
 
+test "whatever fails, a member's tokens end together, and stay ended once that's acknowledged" {
+  with_server(() => {
+    (thief, ann) = (sign_up("ann").client, holder_of(try_login("ann", "ann password")))
+    reply = simulate(() => log_out_everywhere(ann))
+    power_loss()
+    start([])
+    if reply.end is :status(status) and status < 500 { expect status == 204 and not gets_in(thief) }
+
+    expect gets_in(thief) == gets_in(ann)
+    expect try_login("ann", "ann password").status() == 200
+  })
+}
+
 // A thief shares the member's keys, so could use one up, or have its reply sent with nothing done.
 test "logging out everywhere works under an idempotency key that has been used" {
   with_server(() => {
@@ -353,8 +366,16 @@ fn Account.change(edit self, from: Str, to: Str) {
   @keep_token(reply)
 }
 
+// A thief who has the oldest token may have used up the guesses first.
+fn Account.log_out_everywhere(edit self, has_thief: Bool) {
+  @log_in(@password)
+  if has_thief { guess_until_refused(@live[0]) }
+  expect log_out_everywhere(@live[@live.size - 1]).status() == 204
+  @ended.append(replace(edit @live, []))
+}
+
 // There are few passwords, so that an old one is often tried, or chosen again.
-test "only a member's latest password gets in, and only the tokens since it was set" (
+test "only a member's latest password gets in, and only the tokens that haven't been ended" (
   seed: sim.Seed,
 ) {
   with_server(() => {
@@ -363,13 +384,14 @@ test "only a member's latest password gets in, and only the tokens since it was 
     passwords = ["hal password", "ann password", "a new password"]
     for _ in 0..30 {
       (who, drawn, other) = (rng.below(2), passwords[rng.below(3)], passwords[rng.below(3)])
-      match rng.below(7) {
+      match rng.below(8) {
         0..=2 => accounts[who].log_in(drawn)
         3 | 4 => accounts[who].change(drawn, other)
         5 => {
           power_loss()
           start(["HARBORMASTER_RESET={["", "no"][rng.below(2)]}", "HARBORMASTER_PASSWORD={drawn}"])
         }
+        6 => accounts[who].log_out_everywhere(has_thief: rng.below(2) == 0)
         else => {
           start_with_reset(drawn)
           accounts[0].replace_password(drawn)
