@@ -27,6 +27,7 @@
 13. No change to my boat ends or replaces my held proposal unless it gives every field that the
     proposal would have changed.
 14. A ledge leaves the chart only when it's removed, or replaced under its own name.
+15. Once I've logged out everywhere, none of my earlier tokens gets in, even after a restart.
 
 ## Other rules
 - A new chart has a tide range of 10 feet, a swing clearance of 10 and a keel clearance of 1, until
@@ -98,7 +99,9 @@
 - A password has at least 8 characters and at most 4,096 bytes. It can't be a common one, or the
   member's name.
 - Wrong guesses at `old_password` are slowed after five. After ten, that member's changes of password
-  get 429, but for one try every 30 s.
+  get 429, but for one try every 30 s. Logging out everywhere doesn't clear that count.
+- Logging out everywhere works when the disk is too full for other edits, and ignores an
+  `Idempotency-Key`, so it's done each time that it's sent.
 - A password can be changed or reset when the disk is too full for other edits. It may be set to the
   one that it was, which still ends the tokens.
 - `HARBORMASTER_RESET` is `yes`, `no` or unset. The server won't start with any other value.

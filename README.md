@@ -89,6 +89,14 @@ Any member can change their own password:
 Use the `token` in the reply from then on, since every earlier one has ended. The member keeps their
 id, role and moorings. A wrong old password gets 403, and a new one that joining would refuse gets 400.
 
+A thief who has one of your tokens can keep guessing `old_password`, so that your own change gets 429.
+To get the account back:
+
+1. Send `POST /logout/all` with any token of yours. It needs no password, wrong guesses don't hold it
+   up, and it ends all of your tokens, including that one and the thief's.
+2. Log in again with the same password. You keep your id, role and moorings.
+3. Change the password. If that gets 429, wait 30 seconds for the thief's last guess to wear off.
+
 If a thief has changed the harbormaster's password first, stop the server, and start it like this:
 
     HARBORMASTER_RESET=yes HARBORMASTER_NAME=hal HARBORMASTER_PASSWORD='another password' tmp/main
@@ -99,7 +107,7 @@ is one that joining would refuse, the server says why and exits with a failure, 
 account.
 
 **Then take `HARBORMASTER_RESET` out of the settings,** or each start will put that password back.
-Without it, a restart never changes a password. Neither way undoes what a thief did, so look over the
+Without it, a restart never changes a password. None of this undoes what a thief did, so look over the
 chart, and the divers in `GET /members`.
 
 ## Routes
@@ -109,6 +117,7 @@ A diver may also own a mooring, and the harbormaster may do everything.
 |-|-|-|
 | `POST /join`, `POST /login` | anyone | `name`, `password`. Returns the member's `id` and a `token` |
 | `POST /logout` | members | |
+| `POST /logout/all` | members | Ends all of the member's tokens, including the one that it's sent with |
 | `POST /password` | members | `old_password`, `new_password`. Returns a new `token`, and ends the member's earlier ones |
 | `GET /healthz` | anyone | |
 | `GET /members` | harbormaster | |
@@ -240,8 +249,9 @@ All but the last three are also checked before each change is saved.
   hauled boats.
 - Reading and rounding a survey's position are only tested, on numbers that are drawn from all over
   the range, at and near each half, and written with and without an exponent.
-- Changing and resetting a password are only tested. src/accounts.tests tries every old token over
-  drawn runs of logins, changes, resets and power losses, and has a member race a thief.
+- Changing and resetting a password, and logging out everywhere, are only tested. src/accounts.tests
+  tries every old token over drawn runs of those, logins and power losses, and has a member race a
+  thief.
 - Also tested: signing in, each role's routes, generated requests, simultaneous edits, crashes and
   disk faults, and that a survey is recorded on a full disk.
 - test/full_harbor.stet runs the built server on a full chart, and test/full_memory.stet has it

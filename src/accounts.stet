@@ -1,10 +1,11 @@
-// Signing up, logging in, replacing a password, and naming the divers.
+// Signing up, logging in and out, replacing a password, and naming the divers.
 import error
 import json { Json }
 import unicode
 import server/account
 import server/http { Anyone, NoLimit, Request, Response, SignedIn }
 import server/members
+import server/rules
 import server/verbs { Verbs }
 import ./access { Harbormaster, Role }
 import ./state { database }
@@ -12,6 +13,7 @@ import ./views { Page, Paging }
 
 pub fn add_routes(edit router: http.Router<Text>) {
   router.write("POST /logout", log_out)
+  router.write("POST /logout/all", end_all_tokens)
   router.read("GET /members", list)
   router.write("PUT /divers/:id", add_diver)
   router.write("DELETE /divers/:id", remove_diver)
@@ -35,6 +37,16 @@ fn log_in(_: Anyone<NoLimit>, request: Request) -> Response {
 
 fn log_out(caller: SignedIn<Text>, request: Request) -> Response {
   members.log_out(request, caller, database)
+}
+
+// A thief with one of the member's tokens mustn't be able to stop this, whether by using up the
+// guesses at the password or the member's idempotency keys, or by filling the store.
+fn end_all_tokens(caller: SignedIn<Text>, request: Request) -> Response {
+  database.write(request, rules.caller(caller).ignore_idempotency_key(), (_, tx) => {
+    tx.allow_when_full()
+    members.end_sessions(edit tx, tx.user_id, members.as_self(), database)
+    http.empty(204)
+  })
 }
 
 fn change_password(caller: SignedIn<Text>, request: Request) -> Response {

@@ -77,11 +77,11 @@ fn set_up_neighbors(name: Str) -> Customer {
     refused: [
       (
         owner,
-        "POST PUT PATCH DELETE /* except /join /login /logout /password /moorings/:number/boat /moorings/:number/boat/launch /moorings/:number/proposal",
+        "POST PUT PATCH DELETE /* except /join /login /logout /logout/all /password /moorings/:number/boat /moorings/:number/boat/launch /moorings/:number/proposal",
       ),
       (
         diver,
-        "POST PUT PATCH DELETE /* except /join /login /logout /password /moorings/:number/surveys",
+        "POST PUT PATCH DELETE /* except /join /login /logout /logout/all /password /moorings/:number/surveys",
       ),
       (diver, "GET /members"),
     ],
