@@ -4,12 +4,13 @@ import sim
 import system
 import tasks
 import server/scenarios {
-  Reply, TestClient, anonymous, as_user, main_host, power_loss, send_sigterm, start, start_command,
-  wait,
+  Reply, TestClient, anonymous, as_user, checkpoint, main_host, power_loss, send_sigterm, start,
+  start_command, wait,
 }
+import ./main
 import ./scenes {
   Person, add_mooring, boat, harbormaster, moor, new_diver, set_owner, sign_up, two_neighbors,
-  with_server,
+  with_server, with_two_harbormasters,
 }
 
 with scenarios
@@ -94,6 +95,34 @@ test "an ordinary restart doesn't undo the harbormaster's new password" {
     expect try_login("hal", "hal password").status() == 401
     expect try_login("hal", "a new password").status() == 200
     expect hal.get("/members").status() == 200
+  })
+}
+
+const name_warning = "WARNING: HARBORMASTER_NAME isn't a harbormaster's name"
+
+test "a restart with a mistyped name adds no harbormaster, and serves with a warning" {
+  with_server(() => {
+    expect change(harbormaster(), "hal password", "a new password").status() == 200
+    since = checkpoint()
+    start(["HARBORMASTER_NAME=hall"])
+    expect try_login("hall", "hal password").status() == 401
+    expect since.was_logged(name_warning)
+    listed = holder_of(try_login("hal", "a new password")).get("/members")
+    expect listed.int_at("items.size") == 1 and listed.text_at("items.0.name") == "hal"
+  })
+}
+
+test "a chart that has members and no harbormaster gets one at a restart, and then no more" {
+  scenarios.run(main.main, () => {
+    _ = sign_up("ann")
+    since = checkpoint()
+    start(["HARBORMASTER_NAME=hal", "HARBORMASTER_PASSWORD=hal password"])
+    expect not since.was_logged(name_warning)
+    start(["HARBORMASTER_NAME=hall"])
+    listed = harbormaster().get("/members")
+    expect listed.int_at("items.size") == 2
+    expect listed.text_at("items.0.role") == "owner"
+    expect listed.text_at("items.1.role") == "harbormaster"
   })
 }
 
@@ -281,8 +310,7 @@ test "a reset that can't be done says why, exits with a failure, and changes no 
     ("HARBORMASTER_RESET=maybe", "HARBORMASTER_RESET"),
   )
 
-  with_server(() => {
-    start(["HARBORMASTER_NAME=harriet.lee", "HARBORMASTER_PASSWORD=harriet.lee password"])
+  with_two_harbormasters(() => {
     (hal, ann) = (harbormaster(), sign_up("ann").client)
     _ = new_diver(hal, "dee")
     members = hal.get("/members").body

@@ -15,9 +15,22 @@ fn with_server_on(files: [(Str, [u8])], scene: fn()) {
 // waiver, and a held chain of 90 on mooring 1.
 const old_files: [(Str, [u8])] = embed "../test/before_ledges/"
 
-pub fn with_old_chart(scene: fn()) {
-  paths = old_files.map(((name, _)) => "data/{name}")
-  with_server_on(List.filled_by(paths.size, i => (paths[i][..], old_files[i].1)), () => {
+pub fn with_old_chart(scene: fn()) { with_saved(old_files, scene) }
+
+// An earlier build wrote these, when it was started as hal and then as harriet.lee.
+const two_harbormasters: [(Str, [u8])] = embed "../test/two_harbormasters/"
+
+pub fn with_two_harbormasters(scene: fn()) {
+  with_saved(two_harbormasters, () => {
+    start(["HARBORMASTER_NAME=harriet.lee", "HARBORMASTER_PASSWORD=harriet.lee password"])
+    start(["HARBORMASTER_RESET=", "HARBORMASTER_NAME=hal", "HARBORMASTER_PASSWORD=hal password"])
+    scene()
+  })
+}
+
+fn with_saved(files: [(Str, [u8])], scene: fn()) {
+  paths = files.map(((name, _)) => "data/{name}")
+  with_server_on(List.filled_by(paths.size, i => (paths[i][..], files[i].1)), () => {
     kill()
     start(["HARBORMASTER_RESET=yes"])  // A scene can't check a password that a real run hashed.
     scene()

@@ -1,0 +1,3 @@
+
+50130012 4900 5 3 4597
+
