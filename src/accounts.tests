@@ -112,6 +112,28 @@ test "a restart with a mistyped name adds no harbormaster, and serves with a war
   })
 }
 
+test "whatever its settings, an ordinary start changes no account once there's a harbormaster" {
+  not_utf8 = system.decode_file_name(concat(["hal", [0xe9]]))
+  name =
+    each<Text>("hal", "HAL", "harriet.lee", "", "hall", "ann", "dee", "h".repeat(999), not_utf8)
+  with_two_harbormasters(() => {
+    (hal, ann) = (harbormaster(), sign_up("ann").client)
+    _ = new_diver(hal, "dee")
+    members = hal.get("/members")
+    expect members.text_at("items.1.role") == "harbormaster"
+    for password in ["hal password", "a new password", "x", ""] {
+      since = checkpoint()
+      start(["HARBORMASTER_NAME={name}", "HARBORMASTER_PASSWORD={password}"])
+      expect hal.get("/members").body == members.body and gets_in(ann)
+      for member in ["hal", "harriet.lee", "ann", "dee"] {
+        expect try_login(member, "{member} password").status() == 200
+      }
+
+      expect since.was_logged(name_warning) == not ["hal", "HAL", "harriet.lee", ""].has(name)
+    }
+  })
+}
+
 test "a chart that has members and no harbormaster gets one at a restart, and then no more" {
   scenarios.run(main.main, () => {
     _ = sign_up("ann")
