@@ -106,4 +106,6 @@
   one that it was, which still ends the tokens.
 - `HARBORMASTER_RESET` is `yes`, `no` or unset. The server won't start with any other value.
 - A member who forgets a password joins again, and the harbormaster moves their mooring or role.
-- Accounts can't be deleted, and a harbormaster can't be demoted.
+- Accounts can't be deleted, and a harbormaster can't be demoted. So a chart that was saved with two
+  harbormasters keeps both.
+- A start never makes a harbormaster of a member who has already joined under that name.

@@ -14,8 +14,9 @@ other measurement that's finer gets 400.
     stet build
     HARBORMASTER_NAME=hal HARBORMASTER_PASSWORD='a long password' tmp/main
 
-That creates the harbormaster's account, listens on 127.0.0.1:8080 and saves to data/. `HOST`, `PORT`
-and `DATA` change those. In another shell:
+That listens on 127.0.0.1:8080 and saves to data/. `HOST`, `PORT` and `DATA` change those. It creates
+the harbormaster's account only if the chart has none. Otherwise it changes no account, and logs a
+warning if the name isn't a harbormaster's. In another shell:
 
     call() { curl -s -X "$1" "127.0.0.1:8080$2" -H "Authorization: Bearer $token" ${3:+--json "$3"}; echo; }
     token=$(curl -s 127.0.0.1:8080/login --json '{"name":"hal","password":"a long password"}' |
@@ -252,6 +253,7 @@ All but the last three are also checked before each change is saved.
 - Changing and resetting a password, and logging out everywhere, are only tested. src/accounts.tests
   tries every old token over drawn runs of those, logins and power losses, and has a member race a
   thief.
+- That an ordinary start adds a harbormaster only to a chart that has none is only tested.
 - Also tested: signing in, each role's routes, generated requests, simultaneous edits, crashes and
   disk faults, and that a survey is recorded on a full disk.
 - test/full_harbor.stet runs the built server on a full chart, and test/full_memory.stet has it

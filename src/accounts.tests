@@ -136,15 +136,16 @@ test "whatever its settings, an ordinary start changes no account once there's a
 
 test "a chart that has members and no harbormaster gets one at a restart, and then no more" {
   scenarios.run(main.main, () => {
-    _ = sign_up("ann")
+    for i in 0..150 { _ = sign_up("owner{i}") }  // more than a page of them
     since = checkpoint()
     start(["HARBORMASTER_NAME=hal", "HARBORMASTER_PASSWORD=hal password"])
     expect not since.was_logged(name_warning)
     start(["HARBORMASTER_NAME=hall"])
-    listed = harbormaster().get("/members")
-    expect listed.int_at("items.size") == 2
+    hal = harbormaster()
+    listed = hal.get("/members?limit=100&from={hal.get("/members?limit=100").text_at("next")}")
+    expect listed.int_at("items.size") == 51
     expect listed.text_at("items.0.role") == "owner"
-    expect listed.text_at("items.1.role") == "harbormaster"
+    expect listed.text_at("items.50.role") == "harbormaster"
   })
 }
 

@@ -50,15 +50,9 @@ fn main() {
   http_config.validate(host)
   requested_reset = reset.from_settings()
   with saved_state.Store = database.open() {
-    // A reset adds nobody, so that a mistyped name doesn't become a harbormaster's.
     match requested_reset {
       some(requested) => requested.apply()
-      none => members.add_admin_from_env(
-        "HARBORMASTER_NAME",
-        "HARBORMASTER_PASSWORD",
-        database,
-        Role.harbormaster.rank,
-      )
+      none => accounts.add_first_harbormaster()
     }
 
     cores.each(config.core_count(port), _ => {
