@@ -289,6 +289,28 @@ test "only the mooring's present owner or the harbormaster launches its boat" {
   })
 }
 
+test "a launch is refused if it has any body but an empty object, whatever else is wrong with it" {
+  with_server(() => {
+    (_, ann, bo) = two_neighbors(apart: 162)
+    haul(ann)
+    for body in [`{"chain":45}`, "junk", tern, `{"chain":null}`, "null", "[]", "\{}\{}", " "] {
+      for (caller, number) in [(ann, 1), (ann, 9), (bo, 1), (bo, 2)] {
+        expect caller.post("/moorings/{number}/boat/launch", body).status() == 400
+      }
+    }
+
+    expect ann.post("/moorings/1/boat/launch", "chain=45", :form).status() == 400
+    expect anonymous().post("/moorings/1/boat/launch", "junk").status() == 401
+    expect ann.get("/moorings/1").json_at("boat") == "null" and hauled(ann) == tern
+    expect ann.get("/moorings/1/proposal").status() == 404
+
+    for body in [`{}`, "", "\{ }\n"] {
+      expect_launched(ann.post("/moorings/1/boat/launch", body), tern)
+      haul(ann)
+    }
+  })
+}
+
 test "a launch that's no longer safe is held, whoever sends it, and the boat stays hauled" {
   (hazard, by_owner) = (each("crowding", "grounding", "short_chain", "ledges"), each(true, false))
   with_server(() => {
