@@ -3,7 +3,7 @@ import json
 import tasks
 import server/access_test { Customer }
 import server/request_search
-import server/scenarios { Reply, TestClient, as_user }
+import server/scenarios { Reply, TestClient, as_user, fill_in_path, served_routes }
 import ./scenes {
   add_mooring, chart_ledge, harbormaster, moor, new_diver, sign_up, survey, two_neighbors,
   with_server,
@@ -92,6 +92,24 @@ fn set_up_neighbors(name: Str) -> Customer {
 test "a stranger sees nothing, and each role is refused the routes that aren't its own" {
   set_time_limit(5m)
   access_test.run(with_server, set_up_neighbors, [:shared("/*")])
+}
+
+// A route that never reads its body would take the caller's figures, and say nothing.
+test "every POST, PUT and PATCH of the chart refuses a field that it would ignore" {
+  of_accounts = ["/join", "/login", "/logout", "/logout/all", "/password", "/divers/:id"]
+  with_server(() => {
+    (hal, _, _) = two_neighbors(apart: 162)
+    edits = served_routes().filter(((method, pattern)) => {
+      ["POST", "PUT", "PATCH"].has(method) and not of_accounts.has(pattern)
+    })
+
+    expect not edits.is_empty()
+    for (method, pattern) in edits {
+      for path in fill_in_path(pattern, ["1"]) {
+        expect (path, hal.call(method, path, `{"unknown":45}`).status()) == (path, 400)
+      }
+    }
+  })
 }
 
 // This fails if a request breaks a rule in state.stet, causes a panic or gets a 500.
