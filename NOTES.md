@@ -72,8 +72,9 @@
 - A launch is a proposal of a new boat, with the hauled one's four fields. So it's held for any
   hazard, even one that the boat had when it was hauled, and even when the harbormaster sends it. The
   boat then stays hauled. Accepted or held, a launch ends the proposal that was held before.
-- A launch is refused for the first of these that applies: the mooring isn't there (404), it's
-  someone else's (403), or it has no hauled boat (409 `nothing_hauled`).
+- A launch is refused for the first of these that applies: it has a body other than `{}` (400), the
+  mooring isn't there (404), it's someone else's (403), or it has no hauled boat (409
+  `nothing_hauled`).
 - A chain is workable if the proposal would be accepted with it, it reaches high water, no ledge
   would threaten the boat on it, and it crowds nobody, counting the waivers that would survive. So a
   boat that's already too near the bottom may have one, unless its draft deepens, and one that's

@@ -79,8 +79,8 @@ it back with the same name, length, draft and chain.
 
 No room is kept for a hauled boat, and its waivers end, so a launch is judged as a new boat is. If it
 would have any hazard, it's held with 202, and the boat stays hauled. The owner can launch again once
-there's room, or send all four fields with the `longest_chain`. If it's only crowded, the harbormaster
-can accept it with a waiver.
+there's room, or `PATCH` the boat with all four fields and the `longest_chain`, since a launch that
+has any field gets 400. If it's only crowded, the harbormaster can accept it with a waiver.
 
 ## Taking back an account
 Any member can change their own password:
@@ -132,7 +132,7 @@ A diver may also own a mooring, and the harbormaster may do everything.
 | `DELETE /moorings/:number` | harbormaster | Only if it has no boat. A hauled one goes with it |
 | `PATCH /moorings/:number/boat` | its owner | Any of `name`, `length`, `draft`, `chain`, or all for a new boat. 200 is accepted. 202 is held, with `hazards` and `longest_chain`. 409 `leaves_out` if it would lose part of a held proposal |
 | `DELETE /moorings/:number/boat` | its owner | Takes the boat off, and keeps it as `hauled` |
-| `POST /moorings/:number/boat/launch` | its owner | Puts the hauled boat back, and replies as a change of boat does. 409 `nothing_hauled` if there's none |
+| `POST /moorings/:number/boat/launch` | its owner | No body, or `{}`. Puts the hauled boat back, and replies as a change of boat does. 409 `nothing_hauled` if there's none |
 | `GET /proposals`, `/moorings/:number/proposal` | members | Held proposals, judged against the chart as it is now |
 | `DELETE /moorings/:number/proposal` | its owner | |
 | `POST /moorings/:number/proposal/accept` | harbormaster | The proposal's `id`, and if it needs one, `"waiver":{"neighbors":[2],"clearance":5}` |
@@ -255,7 +255,7 @@ All but the last three are also checked before each change is saved.
   thief.
 - That an ordinary start adds a harbormaster only to a chart that has none is only tested.
 - Also tested: signing in, each role's routes, generated requests, simultaneous edits, crashes and
-  disk faults, and that a survey is recorded on a full disk.
+  disk faults, that a launch refuses a body, and that a survey is recorded on a full disk.
 - test/full_harbor.stet runs the built server on a full chart, and test/full_memory.stet has it
   record surveys and haul a boat when its memory is full. test/full_ledges.stet adds 200 ledges of
   30 corners to 3,000 boats, and prints how long each kind of request takes.

@@ -1,4 +1,5 @@
 // The routes by which owners keep their boats and gear up to date.
+import error
 import json { Json }
 import server/http { Request, Response, SignedIn }
 import server/verbs { Verbs }
@@ -48,7 +49,15 @@ fn remove(caller: SignedIn<Text>, request: Request, number: Number) -> Response 
   })
 }
 
-fn launch(caller: SignedIn<Text>, request: Request, number: Number) -> Response {
+data NoFields is Json {}
+
+fn launch(caller: SignedIn<Text>, request: Request, number: Number, body: http.Body) -> Response {
+  if not body.bytes.is_empty() {
+    _ = json.decode_strict<NoFields>(body.bytes) catch _ {
+      fail error.bad_request("a launch takes no fields: to change any, send the whole boat instead")
+    }
+  }
+
   database.write(request, caller, (state, tx) => {
     access.check_may_edit_boat(tx, state.chart.mooring(number))
     is_accepted = state.chart.launch(number, tx.new_id(), tx.now)
