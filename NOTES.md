@@ -1,9 +1,7 @@
 # Notes
 
 ## Open questions about the spec
-- Is it right to hold a launch that isn't safe? The ticket says that a launch puts the boat back, but
-  the chart may have changed since it was hauled, and its waivers have ended. Putting it back
-  regardless would break rules 1, 2 and 9, so it's held as any new boat would be.
+None.
 
 ## What must always hold
 1. No accepted change lets my boat swing into a neighbor's, or crowds one without a waiver. That
@@ -39,7 +37,11 @@
   number of times. A stretch that's drawn twice counts twice, so an outline that goes twice around
   is only a line.
 - A mooring with no boat has no circle, so it takes no room and none is kept for it, even if it has
-  a hauled boat.
+  a hauled boat. So a neighbor may take that water, and the launch is then held.
+- A boat is new only on an empty mooring. Another boat's figures, sent for a mooring that has one,
+  are a change to that boat, so they may keep its hazards and waivers.
+- A diver may survey any mooring, even their own or a neighbor's, and their own boat is judged by
+  those surveys as by anyone's.
 - A survey is rounded from its digits as they're written, so 162.34999999999999 is 162.3. The range
   applies to the rounded figure, and only that figure is kept.
 - Of two edits to the same field, the one that arrives later stands. That goes for surveys too.
@@ -69,6 +71,7 @@
 - A mooring's hauled boat is the last that was taken off it. It's forgotten once any boat goes on,
   but not when one is only held, or when a boat is taken off the empty mooring. A new boat borrows
   no field from it.
+- Taking a boat off an empty mooring gets 204, and ends any held proposal, even a held launch.
 - A launch is a proposal of a new boat, with the hauled one's four fields. So it's held for any
   hazard, even one that the boat had when it was hauled, and even when the harbormaster sends it. The
   boat then stays hauled. Accepted or held, a launch ends the proposal that was held before.
@@ -81,6 +84,7 @@
   already threatened may be told of none, though it can still take in chain. For a proposal whose
   chain was too short, the longest is longer than the one that was asked for.
 - A smaller tide range widens the circles at high water, so it ends waivers all over the harbor.
+  That goes for correcting one that was typed too large, and the reply doesn't say so.
 - A waiver's clearance is above zero, so none lets two circles overlap. An overlap stays listed as a
   hazard.
 - A waiver ends when either boat is taken off, and a launch doesn't bring it back. It stands when an
@@ -97,6 +101,7 @@
   store's small reserve lasts.
 - Removing a mooring removes its surveys and its hauled boat.
 - Sign-up is open, and every member may see the chart.
+- A member has no quota of disk or memory, so one member's requests can fill either.
 - A password has at least 8 characters and at most 4,096 bytes. It can't be a common one, or the
   member's name.
 - Wrong guesses at `old_password` are slowed after five. After ten, that member's changes of password
@@ -105,7 +110,10 @@
   `Idempotency-Key`, so it's done each time that it's sent.
 - A password can be changed or reset when the disk is too full for other edits. It may be set to the
   one that it was, which still ends the tokens.
-- `HARBORMASTER_RESET` is `yes`, `no` or unset. The server won't start with any other value.
+- `HARBORMASTER_RESET` is `yes` or `no`, in upper or lower case, and spaces around the word are
+  ignored. An empty value counts as unset, which is `no`. The server won't start with any other.
+- A reset takes a password that ends in a line break, though a first start refuses one. A login then
+  needs that character too.
 - A member who forgets a password joins again, and the harbormaster moves their mooring or role.
 - Accounts can't be deleted, and a harbormaster can't be demoted. So a chart that was saved with two
   harbormasters keeps both.

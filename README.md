@@ -52,7 +52,8 @@ The harbormaster gives its outline, and the least water over it at low tide. A n
     call PUT /ledges/2 '{"name":"The Chick","depth":-2,"outline":[{"east":-30,"north":40}]}'
 
 An outline is 1 to 30 positions, joined in order and the last to the first, so one is a rock and two
-are a bar. The ledge is that line and all inside it.
+are a bar. The ledge is that line and all inside it. **An outline must go around only once.** One that
+goes around twice is taken without a warning, but has no inside, so it misses a boat that lies within.
 
 Charting under a number that's in use replaces that ledge only if the name is exactly the same, and
 otherwise gets 409 `number_taken`. So to rename a ledge, remove it first. A slip of a number between
@@ -146,6 +147,10 @@ A diver may also own a mooring, and the harbormaster may do everything.
 A list returns `items` and `next`. Pass `next` as `?from=` for the following page, and `limit` for up
 to 100 items. A chart holds 3,000 moorings, 10,000 waivers and 200 ledges, and src/feet.stet has
 each measurement's range.
+
+**A member's flood of requests can fill the disk, or a memory limit of 64 MB,** since the reply to
+each write with a new `Idempotency-Key` is kept for a day. Most edits then get 507. With 64 MB full,
+logins get 503 too, even after a restart. With 128 MB full, they still worked.
 
 ## What's proved
 A boat is *new* only when it goes on an empty mooring. Sending another boat's figures for a mooring

@@ -1,5 +1,8 @@
 # Reviews
 
+The owner has answered all 13 questions below. Numbers 3, 5, 8, 9 and 11 were faults, and are mended.
+For the rest, the behavior stands, and NOTES.md has it as rules.
+
 ## 2027-01-07, at 167db05
 **No bug was found.** All of this was tried on the built server.
 

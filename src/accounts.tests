@@ -352,6 +352,15 @@ test "a reset that can't be done says why, exits with a failure, and changes no 
   })
 }
 
+test "a reset is asked for by yes in either case, and not by no or an empty value" {
+  (value, resets) = each<(Text, Bool)>(("YES", true), (" yes ", true), ("No", false), ("", false))
+  with_server(() => {
+    hal = harbormaster()
+    start(["HARBORMASTER_RESET={value}"])
+    expect gets_in(hal) != resets
+  })
+}
+
 test "a reset works when the disk is too full for an owner's edit" {
   with_server(() => {
     thief = harbormaster()
