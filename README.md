@@ -262,5 +262,6 @@ All but the last three are also checked before each change is saved.
 - Also tested: signing in, each role's routes, generated requests, simultaneous edits, crashes and
   disk faults, that a launch refuses a body, and that a survey is recorded on a full disk.
 - test/full_harbor.stet runs the built server on a full chart, and test/full_memory.stet has it
-  record surveys and haul a boat when its memory is full. test/full_ledges.stet adds 200 ledges of
-  30 corners to 3,000 boats, and prints how long each kind of request takes.
+  record surveys, haul a boat and end a member's tokens when its memory is full.
+  test/full_ledges.stet adds 200 ledges of 30 corners to 3,000 boats, and prints how long each kind
+  of request takes.

@@ -34,6 +34,22 @@ pub fn call(api: web.Client, method: Str, path: Url, body: Str = "") -> json.Doc
   json.parse(api.request(path, web.Request { method, body: sent, max_body: 64 << 20 }).body)
 }
 
+// Whether the call gets 409 with this code.
+pub fn conflicts(api: web.Client, method: Str, path: Url, body: Str, code: Str) -> Bool {
+  api.send(path, web.Request { method, body: :bytes("application/json", body) }) is :response(reply)
+    and reply.status == 409
+    and json.parse(reply.body).at("error").text() == code
+}
+
+// Whether the token is shut out afterward.
+pub fn logs_out_everywhere(api: web.Client) -> Bool {
+  api.request("/logout/all", web.Request { method: "POST" }).status == 204 and is_shut_out(api)
+}
+
+pub fn is_shut_out(api: web.Client) -> Bool {
+  api.send("/harbor", web.Request {}) is :response(reply) and reply.status == 401
+}
+
 pub fn count_items(api: web.Client, path: Url) -> Int {
   call(api, "GET", path).at("items").items().count()
 }

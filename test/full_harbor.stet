@@ -5,7 +5,8 @@ import json
 import tasks
 import web
 import ./built_server {
-  call, count_items, enter, haul, is_launched, moor, password, start, step, stop,
+  call, conflicts, count_items, enter, haul, is_launched, is_shut_out, logs_out_everywhere, moor,
+  password, start, step, stop,
 }
 
 const moorings = 3_000
@@ -29,10 +30,6 @@ fn is_held_with_its_own_chain(api: web.Client, number: Int) -> Bool {
 fn drag_to_origin(api: web.Client, number: Int) -> Int {
   view = call(api, "POST", "/moorings/{number}/surveys", `{"anchor":{"east":-500,"north":0}}`)
   view.at("hazards").at("crowding").items().count()
-}
-
-fn is_shut_out(api: web.Client) -> Bool {
-  api.send("/harbor", web.Request {}) is :response(reply) and reply.status == 401
 }
 
 fn main() {
@@ -94,11 +91,16 @@ fn main() {
 
   step("list the collisions", () => count_items(api, "/hazards?limit=100") > 0)
   step("list proposals among them", () => count_items(api, "/proposals?limit=100") > 0)
+  step("refuse a change among them that leaves out the held chain", () => {
+    conflicts(api, "PATCH", "/moorings/3/boat", `{"length":21}`, "leaves_out")
+  })
+
   step("hold a launch among them", () => haul(api, 1) and not is_launched(api, 1))
 
   stop(server)
   server = start([exec.EnvVar { name: "HARBORMASTER_RESET", value: "yes" }])
   step("end the harbormaster's tokens by a reset", () => is_shut_out(api))
+  step("log out everywhere", () => logs_out_everywhere(enter("/login", "hal").1))
   step("change to the longest password", () => {
     (_, hal) = enter("/login", "hal")
     change = json.object().put("old_password", password).put("new_password", "p".repeat(4_096))

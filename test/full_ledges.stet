@@ -3,7 +3,9 @@
 import json
 import tasks
 import web
-import ./built_server { call, count_items, enter, haul, is_launched, moor, start, step, stop }
+import ./built_server {
+  call, conflicts, count_items, enter, haul, is_launched, moor, start, step, stop,
+}
 
 const moorings = 3_000
 const ledges = 200
@@ -91,6 +93,11 @@ fn main() {
   }
 
   for layout in Layout.all { try_layout(api, layout) }
+  step("refuse a ledge under another's number", () => {
+    rock = `{"name":"The Chick","depth":0,"outline":[{"east":0,"north":0}]}`
+    conflicts(api, "PUT", "/ledges/1", rock, "number_taken")
+  })
+
   step("remove a ledge", () => {
     api.request("/ledges/1", web.Request { method: "DELETE" }).status == 204
   })

@@ -4,7 +4,7 @@ import exec
 import json
 import tasks
 import web
-import ./built_server { call, enter, haul, moor, start, stop }
+import ./built_server { call, enter, haul, is_shut_out, logs_out_everywhere, moor, start, stop }
 
 // With this many boats on one spot, a survey's reply is nearly as large as any that's kept.
 const boats = 40
@@ -52,12 +52,15 @@ fn main() {
 
   for number in 1..=boats { survey(diver, number, east: 7, key: "last-{number}") }
   if not haul(owner, 1) { panic("a boat couldn't be taken off") }
+  if not logs_out_everywhere(diver) { panic("a token couldn't be ended") }
 
   _ = exec.stop(server, :kill, 0s)
   server = start_small()
   if call(owner, "GET", "/moorings/{boats}").at("anchor").at("east").float() != 7.0 {
     panic("a survey was lost")
   }
+
+  if not is_shut_out(diver) { panic("an ended token got in") }
 
   stop(server)
 }
