@@ -9,8 +9,8 @@ import server/scenarios {
 }
 import ./main
 import ./scenes {
-  Person, add_mooring, boat, harbormaster, moor, new_diver, set_owner, sign_up, two_neighbors,
-  with_server, with_two_harbormasters,
+  Person, add_mooring, boat, harbormaster, moor, new_diver, propose, set_owner, sign_up,
+  two_neighbors, with_server, with_two_harbormasters,
 }
 
 with scenarios
@@ -38,7 +38,7 @@ test "a new password ends the old one and every earlier token, and the member ke
     (hal, ann) = (harbormaster(), sign_up("ann"))
     _ = add_mooring(hal, 1, east: 0)
     _ = set_owner(hal, 1, ann.id)
-    _ = ann.client.patch("/moorings/1/boat", boat)
+    _ = propose(ann.client, boat)
     second = holder_of(try_login("ann", "ann password"))
 
     changed = change(ann.client, "ann password", "a new password")
@@ -47,7 +47,7 @@ test "a new password ends the old one and every earlier token, and the member ke
       expect not gets_in(ann.client) and not gets_in(second)
       expect try_login("ann", "ann password").status() == 401
       rename = json.object().put("name", name).finish()
-      expect holder_of(changed).patch("/moorings/1/boat", rename).status() == 200
+      expect propose(holder_of(changed), rename).status() == 200
       expect try_login("ann", "a new password").text_at("id") == ann.id
       expect gets_in(hal)
 
@@ -187,7 +187,7 @@ test "a password can be changed when the disk is too full for an owner's edit" {
   with_server(() => {
     ann = moor(harbormaster(), "ann", 1, east: 0)
     main_host().edit_disk(disk => disk.free_bytes = 0)
-    expect ann.patch("/moorings/1/boat", `{"chain":45}`).status() == 507
+    expect propose(ann, `{"chain":45}`).status() == 507
     expect change(ann, "ann password", "a new password").status() == 200
     expect not gets_in(ann)
   })
@@ -218,7 +218,7 @@ test "a member logs out everywhere while a thief uses up the guesses, and then c
     expect gets_in(bo) and gets_in(hal)
     back = try_login("ann", "ann password")
     expect back.text_at("id") == id
-    expect holder_of(back).patch("/moorings/1/boat", `{"chain":45}`).status() == 200
+    expect propose(holder_of(back), `{"chain":45}`).status() == 200
 
     // The thief's guesses still count.
     expect change(holder_of(back), "ann password", "a new password").status() == 429
@@ -251,7 +251,7 @@ test "a member logs out everywhere when the disk is too full for an owner's edit
     thief = moor(harbormaster(), "ann", 1, east: 0)
     ann = holder_of(try_login("ann", "ann password"))
     main_host().edit_disk(disk => disk.free_bytes = 0)
-    expect ann.patch("/moorings/1/boat", `{"chain":45}`).status() == 507
+    expect propose(ann, `{"chain":45}`).status() == 507
     expect log_out_everywhere(ann).status() == 204
     expect not gets_in(thief) and not gets_in(ann)
     expect gets_in(holder_of(try_login("ann", "ann password")))
@@ -275,7 +275,7 @@ test "whatever fails, a member's tokens end together, and stay ended once that's
 test "logging out everywhere works under an idempotency key that has been used" {
   with_server(() => {
     thief = moor(harbormaster(), "ann", 1, east: 0).with_header("idempotency-key", "1")
-    expect thief.patch("/moorings/1/boat", `{"chain":45}`).status() == 200
+    expect propose(thief, `{"chain":45}`).status() == 200
     for _ in 0..2 {
       ann = holder_of(try_login("ann", "ann password"))
       expect log_out_everywhere(ann.with_header("idempotency-key", "1")).status() == 204
@@ -367,7 +367,7 @@ test "a reset works when the disk is too full for an owner's edit" {
     ann = moor(thief, "ann", 1, east: 0)
     main_host().edit_disk(disk => disk.free_bytes = 0)
     start_with_reset("a new password")
-    expect ann.patch("/moorings/1/boat", `{"chain":45}`).status() == 507
+    expect propose(ann, `{"chain":45}`).status() == 507
     expect not gets_in(thief) and try_login("hal", "a new password").status() == 200
   })
 }

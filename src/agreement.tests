@@ -6,7 +6,10 @@ import random { Rng }
 import sim
 import server/scenarios { TestClient, kill, start }
 import ./model { Anchor, Boat, Changes, Feet, Figures, Ledge, Model, Threat }
-import ./scenes { Person, harbormaster, new_diver, sign_up, with_server }
+import ./scenes {
+  Person, accept_without_waiver, accept_waiving, harbormaster, new_diver, propose, sign_up,
+  with_server,
+}
 
 with scenarios
 
@@ -159,25 +162,22 @@ fn Run.propose(edit self, number: Int) {
     changes = Changes { name: "Tern", length: changes.length else 20, draft: 4, chain: 50 }
   }
 
-  status = @as_owner(
-    number,
-    client => client.patch("/moorings/{number}/boat", json.encode(changes)).status(),
-  )
+  status =
+    @as_owner(number, client => propose(client, json.encode(changes), mooring: number).status())
   expect status == @model.propose(number, changes)
 }
 
 fn Run.accept(edit self, number: Int) {
   held = @hal.get("/moorings/{number}/proposal")
-  var body = json.object().put("id", if held.status() == 200 { held.text_at("id") } else { "none" })
+  id: Text = if held.status() == 200 { held.text_at("id") } else { "none" }
   offer =
     @pick<(List<Int>, Feet)?>([none, ([1, 2, 3], 1), ([1, 2, 3], 5), ([1, 2, 3], 10), ([2], 1)])
-  if offer is some((neighbors, clearance)) {
-    body =
-      body.object("waiver", json.object().put("neighbors", neighbors).put("clearance", clearance))
+  reply = match offer {
+    some((neighbors, clearance)) => accept_waiving(@hal, id, neighbors, clearance, mooring: number)
+    none => accept_without_waiver(@hal, id, mooring: number)
   }
 
-  expect @hal.post("/moorings/{number}/proposal/accept", body.finish()).status()
-    == @model.accept(number, offer)
+  expect reply.status() == @model.accept(number, offer)
 }
 
 fn Run.set_figure(edit self) {

@@ -1,9 +1,8 @@
-import json
 import tasks
 import server/scenarios { Reply, TestClient, anonymous, kill, start }
 import ./scenes {
-  add_mooring, boat, chart_ledge, new_diver, set_owner, survey, harbormaster, moor, one_boat,
-  sign_up, two_neighbors, with_old_chart, with_server,
+  accept_waiving, add_mooring, boat, chart_ledge, harbormaster, moor, new_diver, one_boat, propose,
+  set_owner, sign_up, survey, two_neighbors, with_old_chart, with_server,
 }
 
 with scenarios
@@ -14,7 +13,7 @@ test "the circles follow the owner's and the harbormaster's edits" {
     ann = moor(hal, "ann", 1, east: 0)
     expect ann.get("/moorings/1").json_at("swing") == `{"low_water":60.0,"high_water":50.0}`
 
-    expect ann.patch("/moorings/1/boat", `{"length":25}`).status() == 200
+    expect propose(ann, `{"length":25}`).status() == 200
     _ = hal.patch("/moorings/1", `{"depth":14}`)
     _ = hal.patch("/harbor", `{"tide_range":16}`)
     shown = ann.get("/moorings/1")
@@ -28,19 +27,19 @@ test "a boat is taken off the chart, and a new one needs every field" {
     ann = moor(harbormaster(), "ann", 1, east: 0)
     expect ann.delete("/moorings/1/boat").status() == 204
     expect ann.get("/moorings/1").json_at("swing") == "null"
-    expect ann.patch("/moorings/1/boat", `{"chain":50}`).text_at("error") == "incomplete_boat"
-    expect ann.patch("/moorings/1/boat", boat).status() == 200
+    expect propose(ann, `{"chain":50}`).text_at("error") == "incomplete_boat"
+    expect propose(ann, boat).status() == 200
   })
 }
 
 test "an owner edits only their own boat, and none of the mooring's other fields" {
   with_server(() => {
     (ann, bo) = (moor(harbormaster(), "ann", 1, east: 0), sign_up("bo").client)
-    expect bo.patch("/moorings/1/boat", `{"chain":45}`).status() == 403
+    expect propose(bo, `{"chain":45}`).status() == 403
     expect bo.delete("/moorings/1/boat").status() == 403
-    expect ann.patch("/moorings/1/boat", `{"depth":45}`).status() == 400
-    expect ann.patch("/moorings/1/boat", `{"chain":null}`).status() == 400
-    expect ann.patch("/moorings/2/boat", boat).status() == 404
+    expect propose(ann, `{"depth":45}`).status() == 400
+    expect propose(ann, `{"chain":null}`).status() == 400
+    expect propose(ann, boat, mooring: 2).status() == 404
   })
 }
 
@@ -51,24 +50,20 @@ test "a change that crowds a neighbor is held, and the chart stays as it was" {
     _ = moor(hal, "bo", 2, east: 135)
     before = ann.get("/moorings").body
 
-    held = ann.patch("/moorings/1/boat", `{"name":"Puffin","length":25.1}`)
+    held = propose(ann, `{"name":"Puffin","length":25.1}`)
     expect held.status() == 202 and held.text_at("status") == "held"
     expect held.json_at("hazards.crowding") == `[{"neighbor":2,"gap":9.9,"needed":10.0}]`
     expect ann.get("/moorings").body == before
-    expect ann.patch("/moorings/1/boat", `{"name":"Puffin","length":25}`).text_at("status")
-      == "accepted"
+    expect propose(ann, `{"name":"Puffin","length":25}`).text_at("status") == "accepted"
   })
 }
 
 test "a change that would touch bottom, or leave the chain short, is held" {
   with_server(() => {
     ann = moor(harbormaster(), "ann", 1, east: 0)
-    expect ann.patch("/moorings/1/boat", `{"draft":29.1}`).json_at("hazards.grounding.under_keel")
-      == "0.9"
-    expect ann.patch("/moorings/1/boat", `{"draft":4,"chain":39.9}`)
-        .json_at("hazards.short_chain.needed")
-      == "40.0"
-    expect ann.patch("/moorings/1/boat", `{"draft":29,"chain":40}`).status() == 200
+    expect propose(ann, `{"draft":29.1}`).json_at("hazards.grounding.under_keel") == "0.9"
+    expect propose(ann, `{"draft":4,"chain":39.9}`).json_at("hazards.short_chain.needed") == "40.0"
+    expect propose(ann, `{"draft":29,"chain":40}`).status() == 200
   })
 }
 
@@ -79,12 +74,12 @@ test "a boat that has hazards may be changed in ways that make them no worse" {
     _ = moor(hal, "bo", 2, east: 130)
     _ = hal.patch("/moorings/1", `{"depth":3}`)
     for body in [`{"name":"Puffin"}`, `{"chain":49}`, `{"draft":3.5}`] {
-      eased = ann.patch("/moorings/1/boat", body)
+      eased = propose(ann, body)
       expect eased.status() == 200 and eased.int_at("hazards.crowding.size") == 1
     }
 
-    expect ann.patch("/moorings/1/boat", `{"chain":49.1}`).status() == 202
-    expect ann.patch("/moorings/1/boat", `{"draft":3.6,"chain":49}`).status() == 202
+    expect propose(ann, `{"chain":49.1}`).status() == 202
+    expect propose(ann, `{"draft":3.6,"chain":49}`).status() == 202
   })
 }
 
@@ -94,7 +89,7 @@ test "a crowded boat is held if it grows at high water, even if it shrinks at lo
     _ = hal.patch("/harbor", `{"swing_clearance":15}`)
 
     // The radii would go from 60 and 50 feet to 58 and 50.8.
-    held = ann.patch("/moorings/1/boat", `{"length":6,"chain":60}`)
+    held = propose(ann, `{"length":6,"chain":60}`)
     expect held.status() == 202 and held.json_at("hazards.crowding.0.gap") == "12.0"
   })
 }
@@ -104,7 +99,7 @@ test "of two proposals that are safe alone and clash together, just one is accep
     hal = harbormaster()
     owners = [moor(hal, "ann", 1, east: 0), moor(hal, "bo", 2, east: 140)]
     statuses = simulate(only: [], () => tasks.map_index(2, i => {
-      owners[i].patch("/moorings/{i + 1}/boat", `{"length":28}`).status()
+      propose(owners[i], `{"length":28}`, mooring: i + 1).status()
     }))
 
     expect statuses.sorted() == [200, 202]
@@ -120,10 +115,9 @@ test "a held proposal is told the longest chain that works with the rest of it" 
     _ = moor(hal, "cy", 3, east: -500)
 
     // The circle may have a radius of 97 feet. That leaves 72 for the chain, which takes 78.
-    expect ann.patch("/moorings/1/boat", `{"length":25,"chain":200}`).json_at("longest_chain")
-      == "78.0"
-    expect ann.patch("/moorings/1/boat", `{"length":25,"chain":78.1}`).status() == 202
-    expect ann.patch("/moorings/1/boat", `{"length":25,"chain":78}`).status() == 200
+    expect propose(ann, `{"length":25,"chain":200}`).json_at("longest_chain") == "78.0"
+    expect propose(ann, `{"length":25,"chain":78.1}`).status() == 202
+    expect propose(ann, `{"length":25,"chain":78}`).status() == 200
   })
 }
 
@@ -134,10 +128,9 @@ test "no chain is offered for a boat that's too long or too deep" {
     _ = moor(hal, "bo", 2, east: 130)
 
     // High water needs 40 feet of chain, which reaches 26.5 at low water.
-    expect ann.patch("/moorings/1/boat", `{"length":33.5}`).json_at("longest_chain") == "40.0"
-    expect ann.patch("/moorings/1/boat", `{"length":33.6}`).json_at("longest_chain") == "null"
-    expect ann.patch("/moorings/1/boat", `{"length":20,"draft":30}`).json_at("longest_chain")
-      == "null"
+    expect propose(ann, `{"length":33.5}`).json_at("longest_chain") == "40.0"
+    expect propose(ann, `{"length":33.6}`).json_at("longest_chain") == "null"
+    expect propose(ann, `{"length":20,"draft":30}`).json_at("longest_chain") == "null"
   })
 }
 
@@ -145,19 +138,19 @@ test "a boat that's already too near the bottom is still told its longest chain"
   (path, body) = each(("/harbor", `{"keel_clearance":2}`), ("/moorings/1", `{"depth":29.9}`))
   with_server(() => {
     (hal, ann, _) = two_neighbors(apart: 163)
-    expect ann.patch("/moorings/1/boat", `{"draft":29}`).status() == 200
+    expect propose(ann, `{"draft":29}`).status() == 200
     expect hal.patch(path, body).status() == 200
     expect ann.get("/moorings/1").json_at("hazards.grounding") != "null"
 
     // Only the crowding holds this, so less chain is all that it needs.
-    held = ann.patch("/moorings/1/boat", `{"chain":90}`)
+    held = propose(ann, `{"chain":90}`)
     expect held.json_at("hazards.grounding") == "null"
     expect held.json_at("longest_chain") == if path == "/harbor" { "78.9" } else { "78.8" }
-    taken_up = ann.patch("/moorings/1/boat", "\{\"chain\":{held.json_at("longest_chain")}}")
+    taken_up = propose(ann, "\{\"chain\":{held.json_at("longest_chain")}}")
     expect taken_up.status() == 200 and taken_up.int_at("hazards.crowding.size") == 0
 
     // A deeper draft is held on any chain.
-    expect ann.patch("/moorings/1/boat", `{"draft":29.1}`).json_at("longest_chain") == "null"
+    expect propose(ann, `{"draft":29.1}`).json_at("longest_chain") == "null"
   })
 }
 
@@ -199,8 +192,8 @@ test "a boat that's taken off is kept with its mooring, and one launch puts it b
 test "a boat is hauled as it was charted, and a second haul leaves it" {
   with_server(() => {
     (_, ann) = one_boat()
-    expect ann.patch("/moorings/1/boat", `{"chain":55}`).status() == 200
-    expect ann.patch("/moorings/1/boat", `{"chain":30}`).status() == 202
+    expect propose(ann, `{"chain":55}`).status() == 200
+    expect propose(ann, `{"chain":30}`).status() == 202
     charted = `{"name":"Tern","length":20.0,"draft":4.0,"chain":55.0}`
     for _ in 0..2 {
       haul(ann)
@@ -215,9 +208,9 @@ test "a new boat borrows nothing from the hauled one, and takes its place" {
   with_server(() => {
     (_, ann) = one_boat()
     haul(ann)
-    partial = ann.patch("/moorings/1/boat", `{"chain":60}`)
+    partial = propose(ann, `{"chain":60}`)
     expect partial.status() == 400 and partial.text_at("error") == "incomplete_boat"
-    expect ann.patch("/moorings/1/boat", loon).status() == 200
+    expect propose(ann, loon).status() == 200
     expect hauled(ann) == "null"
 
     haul(ann)
@@ -259,7 +252,7 @@ test "a held boat leaves the hauled one, whose launch ends that proposal" {
   with_server(() => {
     (_, ann) = one_boat()
     haul(ann)
-    expect ann.patch("/moorings/1/boat", loon.replace("45", "30")).status() == 202
+    expect propose(ann, loon.replace("45", "30")).status() == 202
     expect hauled(ann) == tern
 
     expect_launched(send_launch(ann), tern)
@@ -316,9 +309,9 @@ test "a launch that's no longer safe is held, whoever sends it, and the boat sta
   with_server(() => {
     (hal, ann, bo) = two_neighbors(apart: 130)
     haul(ann)
-    expect ann.patch("/moorings/1/boat", loon.replace("45", "30")).status() == 202
+    expect propose(ann, loon.replace("45", "30")).status() == 202
     (over_winter, longest_chain) = match hazard {
-      "crowding" => (bo.patch("/moorings/2/boat", `{"length":28}`), "43.8")
+      "crowding" => (propose(bo, `{"length":28}`, mooring: 2), "43.8")
       "grounding" => (hal.patch("/moorings/1", `{"depth":4.9}`), "null")
       "short_chain" => (hal.patch("/moorings/1", `{"depth":40.1}`), "56.6")
       else => (chart_ledge(hal, 1, depth: 0, [(-62, 0)]), "43.8")
@@ -344,9 +337,7 @@ test "a boat that needed a waiver needs a new one, which the harbormaster gives 
 
     held = send_launch(ann)
     expect held.json_at("hazards.crowding") == `[{"neighbor":2,"gap":5.0,"needed":10.0}]`
-    waiver = json.object().put("neighbors", [2]).put("clearance", 5)
-    acceptance = json.object().put("id", held.text_at("id")).object("waiver", waiver).finish()
-    accepted = hal.post("/moorings/1/proposal/accept", acceptance)
+    accepted = accept_waiving(hal, held.text_at("id"), [2], clearance: 5)
     expect accepted.json_at("boat") == tern and accepted.json_at("hauled") == "null"
   })
 }

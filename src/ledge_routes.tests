@@ -2,8 +2,8 @@ import json
 import tasks
 import server/scenarios { Reply, TestClient, anonymous, kill, power_loss, start }
 import ./scenes {
-  boat, chart_ledge, harbormaster, hen, moor, new_diver, one_boat, survey_as_written, two_neighbors,
-  with_old_chart, with_server,
+  accept_without_waiver, accept_waiving, boat, chart_ledge, harbormaster, hen, moor, new_diver,
+  one_boat, propose, survey_as_written, two_neighbors, with_old_chart, with_server,
 }
 
 with scenarios
@@ -155,7 +155,7 @@ test "a ledge threatens the boats that are both too near it and too deep for it"
     (hal, ann) = one_boat()
     skiff = moor(hal, "bo", 2, east: 130)
     _ = moor(hal, "cy", 3, east: 260)
-    expect skiff.patch("/moorings/2/boat", `{"draft":2}`).status() == 200
+    expect propose(skiff, `{"draft":2}`, mooring: 2).status() == 200
 
     // Exactly the clearance is enough, beside the circle or under the keel.
     expect chart_ledge(hal, 1, depth: 3, [(0, 70), (260, 70)]).json_at("threatens") == "[]"
@@ -213,13 +213,11 @@ test "a boat may lie in a ledge's cove, but not inside its outline" {
     }
 
     expect threats_to(ann, 1) == "[]"
-    held = ann.patch("/moorings/1/boat", boat)
+    held = propose(ann, boat)
     expect held.status() == 202 and held.json_at("hazards.ledges") == both
     expect held.json_at("longest_chain") == "null"
   })
 }
-
-fn propose(owner: TestClient, changes: Str) -> Reply { owner.patch("/moorings/1/boat", changes) }
 
 test "a chain that would reach a ledge is held, and the longest that keeps clear is accepted" {
   with_server(() => {
@@ -245,8 +243,7 @@ test "a boat may swing over a ledge that it clears, but may not then get deeper"
     held = propose(ann, `{"draft":4.1}`)
     expect held.status() == 202 and held.json_at("longest_chain") == "76.1"
     expect held.json_at("hazards.ledges") == `[{"ledge":1,"gap":-4.9,"under_keel":0.9}]`
-    acceptance = json.object().put("id", held.text_at("id")).finish()
-    refused = hal.post("/moorings/1/proposal/accept", acceptance)
+    refused = accept_without_waiver(hal, held.text_at("id"))
     expect refused.status() == 409 and refused.text_at("error") == "still_held"
 
     expect hal.patch("/harbor", `{"keel_clearance":1.5}`).status() == 200
@@ -314,15 +311,14 @@ test "no waiver covers a ledge, and the longest chain allows for neighbors and l
     expect held.json_at("hazards.ledges") == `[{"ledge":1,"gap":0.8,"under_keel":-4.0}]`
     expect held.json_at("longest_chain") == "71.5"
 
-    offer = json.object().put("neighbors", [2]).put("clearance", 6)
-    acceptance = json.object().put("id", held.text_at("id")).object("waiver", offer).finish()
-    refused = hal.post("/moorings/1/proposal/accept", acceptance)
+    id = held.text_at("id")
+    refused = accept_waiving(hal, id, [2], clearance: 6)
     expect refused.status() == 409 and refused.text_at("error") == "still_held"
     expect ann.get("/waivers").json_at("items") == waivers
 
     expect hal.delete("/ledges/1").status() == 204
     expect ann.get("/moorings/1/proposal").json_at("longest_chain") == "78.0"
-    expect hal.post("/moorings/1/proposal/accept", acceptance).status() == 200
+    expect accept_waiving(hal, id, [2], clearance: 6).status() == 200
   })
 }
 

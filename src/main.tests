@@ -5,8 +5,8 @@ import server/access_test { Customer }
 import server/request_search
 import server/scenarios { Reply, TestClient, as_user, fill_in_path, served_routes }
 import ./scenes {
-  add_mooring, chart_ledge, harbormaster, moor, new_diver, sign_up, survey, two_neighbors,
-  with_server,
+  accept_waiving, add_mooring, chart_ledge, harbormaster, moor, new_diver, propose, sign_up, survey,
+  two_neighbors, with_server,
 }
 
 with scenarios
@@ -29,7 +29,7 @@ test "whatever fails, a survey that was acknowledged is kept, and a retry record
 }
 
 fn lengthen(owners: [TestClient], i: Int) -> Reply {
-  owners[i].patch("/moorings/{i + 1}/boat", `{"length":28}`)
+  propose(owners[i], `{"length":28}`, mooring: i + 1)
 }
 
 test "whatever fails, just one of two clashing proposals gets on the chart" {
@@ -64,12 +64,10 @@ fn set_up_neighbors(name: Str) -> Customer {
   expect owner.delete("/moorings/{first}/boat").status() == 204
   expect owner.post("/moorings/{first}/boat/launch", "").status() == 200
 
-  id = owner.patch("/moorings/{first}/boat", `{"length":22}`).text_at("id")
-  waiver = json.object().put("neighbors", [second]).put("clearance", 5)
-  acceptance = json.object().put("id", id).object("waiver", waiver).finish()
-  expect hal.post("/moorings/{first}/proposal/accept", acceptance).status() == 200
+  id = propose(owner, `{"length":22}`, mooring: first).text_at("id")
+  expect accept_waiving(hal, id, [second], clearance: 5, mooring: first).status() == 200
   expect hal.put("/waivers/{first}/{second}", `{"clearance":4}`).status() == 200
-  expect owner.patch("/moorings/{first}/boat", `{"length":24}`).status() == 202
+  expect propose(owner, `{"length":24}`, mooring: first).status() == 202
   expect chart_ledge(hal, first, depth: 2, [(first * 1_000, 75)]).status() == 200
 
   Customer {

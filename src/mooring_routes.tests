@@ -1,5 +1,7 @@
 import server/scenarios { TestClient, anonymous, kill, start }
-import ./scenes { add_mooring, harbormaster, moor, set_owner, sign_up, survey, with_server }
+import ./scenes {
+  add_mooring, harbormaster, moor, propose, set_owner, sign_up, survey, with_server,
+}
 
 with scenarios
 
@@ -103,9 +105,7 @@ test "an empty mooring is removed, and its number starts afresh" {
     expect survey(hal, 1, east: 5).status() == 201
     expect hal.delete("/moorings/1").text_at("error") == "occupied"
     _ = ann.delete("/moorings/1/boat")
-    expect ann.patch("/moorings/1/boat", `{"name":"Loon","length":20,"draft":30,"chain":50}`)
-        .status()
-      == 202
+    expect propose(ann, `{"name":"Loon","length":20,"draft":30,"chain":50}`).status() == 202
     expect ann.delete("/moorings/1").status() == 403
     expect hal.delete("/moorings/1").status() == 204
 

@@ -1,13 +1,15 @@
-import json
 import server/scenarios { Reply, TestClient, kill, start }
-import ./scenes { moor, set_owner, sign_up, two_neighbors, with_server }
+import ./scenes {
+  accept_without_waiver, accept_waiving, moor, propose, set_owner, sign_up, two_neighbors,
+  with_server,
+}
 
 with scenarios
 
 test "a held proposal outlasts a crash, and is judged against the chart as it is now" {
   with_server(() => {
     (hal, ann, bo) = two_neighbors(apart: 130)
-    id = ann.patch("/moorings/1/boat", `{"chain":78}`).text_at("id")
+    id = propose(ann, `{"chain":78}`).text_at("id")
     kill()
     start([])
     held = hal.get("/proposals")
@@ -18,7 +20,7 @@ test "a held proposal outlasts a crash, and is judged against the chart as it is
     _ = bo.delete("/moorings/2/boat")
     expect ann.get("/moorings/1/proposal").int_at("hazards.crowding.size") == 0
     expect ann.get("/moorings/1").json_at("boat.chain") == "50.0"
-    expect ann.patch("/moorings/1/boat", `{"chain":78}`).status() == 200
+    expect propose(ann, `{"chain":78}`).status() == 200
     expect hal.get("/proposals").int_at("items.size") == 0
   })
 }
@@ -26,10 +28,10 @@ test "a held proposal outlasts a crash, and is judged against the chart as it is
 test "a held proposal is merged with edits of other fields, and replaced by the next one held" {
   with_server(() => {
     (_, ann, _) = two_neighbors(apart: 130)
-    _ = ann.patch("/moorings/1/boat", `{"chain":78}`)
-    expect ann.patch("/moorings/1/boat", `{"length":12}`).status() == 200
+    _ = propose(ann, `{"chain":78}`)
+    expect propose(ann, `{"length":12}`).status() == 200
     expect ann.get("/moorings/1/proposal").json_at("hazards.crowding.0.gap") == "-14.0"
-    _ = ann.patch("/moorings/1/boat", `{"draft":30,"chain":50}`)
+    _ = propose(ann, `{"draft":30,"chain":50}`)
     expect ann.get("/moorings/1/proposal").json_at("changes") == `{"draft":30.0,"chain":50.0}`
   })
 }
@@ -38,7 +40,7 @@ test "a held proposal ends when it's withdrawn or turned down, or its boat or it
   way = each(0..4)
   with_server(() => {
     (hal, ann, bo) = two_neighbors(apart: 130)
-    _ = ann.patch("/moorings/1/boat", `{"chain":78}`)
+    _ = propose(ann, `{"chain":78}`)
     expect bo.delete("/moorings/1/proposal").status() == 403
     expect bo.get("/moorings/1/proposal").status() == 200
     _ = match way {
@@ -52,20 +54,12 @@ test "a held proposal ends when it's withdrawn or turned down, or its boat or it
   })
 }
 
-fn accept_waiving(client: TestClient, id: Str, neighbors: List<Int>, clearance: Int) -> Reply {
-  waiver = json.object().put("neighbors", neighbors).put("clearance", clearance)
-  client.post(
-    "/moorings/1/proposal/accept",
-    json.object().put("id", id).object("waiver", waiver).finish(),
-  )
-}
-
 test "the harbormaster accepts a held proposal by waiving each neighbor that it crowds" {
   with_server(() => {
     (hal, ann, _) = two_neighbors(apart: 130)
     _ = moor(hal, "cy", 3, east: -131)
     _ = moor(hal, "di", 4, east: 900)
-    id = ann.patch("/moorings/1/boat", `{"length":25}`).text_at("id")
+    id = propose(ann, `{"length":25}`).text_at("id")
     expect accept_waiving(ann, id, [2, 3], clearance: 5).status() == 403
     expect accept_waiving(hal, id, [2], clearance: 5).text_at("error") == "still_held"
     expect accept_waiving(hal, id, [2, 3], clearance: 6).text_at("error") == "still_held"
@@ -82,7 +76,7 @@ test "a boat that outgrows its waiver is held again, and may be granted the same
   with_server(() => {
     (hal, ann, _) = two_neighbors(apart: 130)
     for body in [`{"length":22}`, `{"length":24}`] {
-      id = ann.patch("/moorings/1/boat", body).text_at("id")
+      id = propose(ann, body).text_at("id")
       expect accept_waiving(hal, id, [2], clearance: 5).status() == 200
       expect ann.get("/waivers").json_at("items") == `[{"moorings":[1,2],"clearance":5.0}]`
     }
@@ -95,10 +89,10 @@ test "not even the harbormaster can grow a boat into its old waiver without gran
   with_server(() => {
     (hal, ann, _) = two_neighbors(apart: 130)
     expect hal.put("/waivers/1/2", `{"clearance":5}`).status() == 200
-    id = ann.patch("/moorings/1/boat", `{"length":22}`).text_at("id")
-    refused = hal.post("/moorings/1/proposal/accept", json.object().put("id", id).finish())
+    id = propose(ann, `{"length":22}`).text_at("id")
+    refused = accept_without_waiver(hal, id)
     expect refused.text_at("error") == "still_held"
-    expect hal.patch("/moorings/1/boat", `{"length":22}`).status() == 202
+    expect propose(hal, `{"length":22}`).status() == 202
   })
 }
 
@@ -106,7 +100,7 @@ test "no waiver lets in an overlap, a grounding or a short chain" {
   body = each(`{"length":30}`, `{"draft":30}`, `{"chain":39}`)
   with_server(() => {
     (hal, ann, _) = two_neighbors(apart: 130)
-    id = ann.patch("/moorings/1/boat", body).text_at("id")
+    id = propose(ann, body).text_at("id")
     expect accept_waiving(hal, id, [2], clearance: 1).text_at("error") == "still_held"
   })
 }
@@ -114,18 +108,14 @@ test "no waiver lets in an overlap, a grounding or a short chain" {
 test "the harbormaster accepts only the proposal that they read, and needs no waiver if there's room" {
   with_server(() => {
     (hal, ann, bo) = two_neighbors(apart: 130)
-    first = ann.patch("/moorings/1/boat", `{"length":21}`).text_at("id")
-    second = ann.patch("/moorings/1/boat", `{"length":28}`).text_at("id")
+    first = propose(ann, `{"length":21}`).text_at("id")
+    second = propose(ann, `{"length":28}`).text_at("id")
     expect accept_waiving(hal, first, [2], clearance: 1).text_at("error") == "proposal_replaced"
 
-    _ = bo.patch("/moorings/2/boat", `{"length":12}`)
-    expect hal.post("/moorings/1/proposal/accept", json.object().put("id", second).finish())
-        .status()
-      == 200
+    _ = propose(bo, `{"length":12}`, mooring: 2)
+    expect accept_without_waiver(hal, second).status() == 200
   })
 }
-
-fn propose(caller: TestClient, changes: Str) -> Reply { caller.patch("/moorings/1/boat", changes) }
 
 // The change is refused for leaving out just these fields, and nothing changes.
 fn expect_left_out(caller: TestClient, changes: Str, fields: [Str]) {
@@ -157,7 +147,7 @@ test "the longest chain isn't taken without the new length that was held with it
     expect accepted.status() == 200 and accepted.json_at("swing.low_water") == "92.0"
     expect ann.get("/moorings/1/proposal").status() == 404
 
-    crowding = bo.patch("/moorings/2/boat", `{"chain":67}`)
+    crowding = propose(bo, `{"chain":67}`, mooring: 2)
     expect crowding.status() == 202 and crowding.json_at("hazards.crowding.0.gap") == "-10.0"
     expect crowding.json_at("longest_chain") == "50.0"
   })

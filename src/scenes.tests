@@ -1,5 +1,5 @@
 // Helpers for the tests that run the real server on a simulated network, disk and clock.
-import json
+import json { Json }
 import server/scenarios { Reply, TestClient, anonymous, as_user, kill, start }
 import ./main
 
@@ -61,6 +61,28 @@ pub fn set_owner(hal: TestClient, number: Int, id: Str) -> Reply {
   hal.patch("/moorings/{number}", json.object().put("owner", id).finish())
 }
 
+// Sends a change of boat. Most tests edit only mooring 1's.
+pub fn propose(caller: TestClient, changes: Str, mooring: Int = 1) -> Reply {
+  caller.patch("/moorings/{mooring}/boat", changes)
+}
+
+// `id` is that of the held proposal.
+pub fn accept_without_waiver(caller: TestClient, id: Str, mooring: Int = 1) -> Reply {
+  caller.post("/moorings/{mooring}/proposal/accept", json.object().put("id", id).finish())
+}
+
+pub fn accept_waiving<Clearance: Json>(
+  caller: TestClient,
+  id: Str,
+  neighbors: List<Int>,
+  clearance: Clearance,
+  mooring: Int = 1,
+) -> Reply {
+  waiver = json.object().put("neighbors", neighbors).put("clearance", clearance)
+  acceptance = json.object().put("id", id).object("waiver", waiver)
+  caller.post("/moorings/{mooring}/proposal/accept", acceptance.finish())
+}
+
 // In 30 feet of water, its circle's radius is 60 feet at low water and 50 at high.
 pub const boat = `{"name":"Tern","length":20,"draft":4,"chain":50}`
 
@@ -69,7 +91,7 @@ pub fn moor(hal: TestClient, name: Str, number: Int, east: Int) -> TestClient {
   owner = sign_up(name)
   expect add_mooring(hal, number, east).status() == 201
   expect set_owner(hal, number, owner.id).status() == 200
-  expect owner.client.patch("/moorings/{number}/boat", boat).status() == 200
+  expect propose(owner.client, boat, mooring: number).status() == 200
   owner.client
 }
 

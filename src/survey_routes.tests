@@ -5,7 +5,8 @@ import tasks
 import server/scenarios { main_host, power_loss, start }
 import ./feet { Feet }
 import ./scenes {
-  add_mooring, harbormaster, moor, new_diver, survey, survey_as_written, two_neighbors, with_server,
+  add_mooring, harbormaster, moor, new_diver, propose, survey, survey_as_written, two_neighbors,
+  with_server,
 }
 
 with scenarios
@@ -81,7 +82,7 @@ test "a position is refused if it's out of range once it's rounded, or isn't a n
 test "no other measurement is rounded" {
   with_server(() => {
     (hal, ann, _) = two_neighbors(apart: 162)
-    expect ann.patch("/moorings/1/boat", `{"chain":50.25}`).status() == 400
+    expect propose(ann, `{"chain":50.25}`).status() == 400
     new_mooring = `{"number":3,"anchor":{"east":500.25,"north":0},"depth":30}`
     expect hal.post("/moorings", new_mooring).status() == 400
   })
@@ -94,7 +95,7 @@ test "only a diver records a position, and only while they are one" {
     expect hal.get("/members").text_at("items.2.role") == "diver"
     expect survey(ann, 1, east: 5).status() == 403
     expect survey(dee.client, 2, east: 5).status() == 404
-    expect dee.client.patch("/moorings/1/boat", `{"chain":45}`).status() == 403
+    expect propose(dee.client, `{"chain":45}`).status() == 403
     expect dee.client.delete("/divers/{dee.id}").status() == 403
     expect hal.delete("/divers/{dee.id}").status() == 204
     expect survey(dee.client, 1, east: 5).status() == 403
@@ -106,8 +107,8 @@ test "an owner, a diver and the harbormaster edit one mooring at once, and every
     hal = harbormaster()
     (ann, dee) = (moor(hal, "ann", 1, east: 0), new_diver(hal, "dee").client)
     _ = simulate(only: [], () => tasks.map_index(4, i => match i {
-      0 => ann.patch("/moorings/1/boat", `{"chain":52}`)
-      1 => ann.patch("/moorings/1/boat", `{"length":22}`)
+      0 => propose(ann, `{"chain":52}`)
+      1 => propose(ann, `{"length":22}`)
       2 => survey(dee, 1, east: 7)
       else => hal.patch("/moorings/1", `{"depth":20}`)
     }))
@@ -124,12 +125,10 @@ test "a position is recorded when the disk is too full for an owner's edit" {
     hal = harbormaster()
     (ann, dee) = (moor(hal, "ann", 1, east: 0), new_diver(hal, "dee").client)
     main_host().edit_disk(disk => disk.free_bytes = 0)
-    if owner_is_first {
-      expect ann.patch("/moorings/1/boat", `{"chain":45}`).status() == 507
-    }
+    if owner_is_first { expect propose(ann, `{"chain":45}`).status() == 507 }
 
     expect survey(dee, 1, east: 7).status() == 201
-    expect ann.patch("/moorings/1/boat", `{"chain":45}`).status() == 507
+    expect propose(ann, `{"chain":45}`).status() == 507
 
     power_loss()
     start([])

@@ -1,5 +1,5 @@
 import server/scenarios { TestClient }
-import ./scenes { add_mooring, boat, new_diver, survey, two_neighbors, with_server }
+import ./scenes { add_mooring, boat, new_diver, propose, survey, two_neighbors, with_server }
 
 with scenarios
 
@@ -33,13 +33,13 @@ test "a waiver lapses when either circle grows, at low water or only at high" {
 test "an owner can't grow into a waiver, and growth that's accepted ends it" {
   with_server(() => {
     (_, ann, bo) = waived_neighbors()
-    held = ann.patch("/moorings/1/boat", `{"chain":50.1}`)
+    held = propose(ann, `{"chain":50.1}`)
     expect held.status() == 202 and held.json_at("longest_chain") == "50.0"
     expect waiver_count(ann) == 1
 
-    expect bo.patch("/moorings/2/boat", `{"length":5}`).status() == 200
+    expect propose(bo, `{"length":5}`, mooring: 2).status() == 200
     expect waiver_count(ann) == 1
-    expect bo.patch("/moorings/2/boat", `{"length":6}`).status() == 200
+    expect propose(bo, `{"length":6}`, mooring: 2).status() == 200
     expect waiver_count(ann) == 0
   })
 }
@@ -60,7 +60,7 @@ test "a waiver doesn't pass to the next boat" {
     (_, ann, _) = waived_neighbors()
     _ = ann.delete("/moorings/1/boat")
     expect waiver_count(ann) == 0
-    expect ann.patch("/moorings/1/boat", boat).status() == 202
+    expect propose(ann, boat).status() == 202
   })
 }
 
