@@ -9,15 +9,11 @@ import server/scenarios {
 }
 import ./main
 import ./scenes {
-  Person, add_mooring, boat, harbormaster, moor, new_diver, propose, set_owner, sign_up,
-  two_neighbors, with_server, with_two_harbormasters,
+  Person, enter, harbormaster, new_diver, one_boat, propose, sign_up, two_neighbors, with_server,
+  with_two_harbormasters,
 }
 
 with scenarios
-
-fn enter(path: Str, name: Str, password: Str) -> Reply {
-  anonymous().post(path, json.object().put("name", name).put("password", password).finish())
-}
 
 fn try_login(name: Str, password: Str) -> Reply { enter("/login", name, password) }
 
@@ -33,22 +29,28 @@ fn change(client: TestClient, from: Str, to: Str) -> Reply {
   client.post("/password", json.object().put("old_password", from).put("new_password", to).finish())
 }
 
+test "a member may join and log in with a form, as well as with JSON" {
+  with_server(() => {
+    for path in ["/join", "/login"] {
+      expect gets_in(holder_of(anonymous().post(path, "name=ann&password=ann+password", :form)))
+    }
+  })
+}
+
 test "a new password ends the old one and every earlier token, and the member keeps their mooring" {
   with_server(() => {
-    (hal, ann) = (harbormaster(), sign_up("ann"))
-    _ = add_mooring(hal, 1, east: 0)
-    _ = set_owner(hal, 1, ann.id)
-    _ = propose(ann.client, boat)
+    (hal, ann) = one_boat()
+    id = hal.get("/moorings/1").text_at("owner")
     second = holder_of(try_login("ann", "ann password"))
 
-    changed = change(ann.client, "ann password", "a new password")
+    changed = change(ann, "ann password", "a new password")
     expect changed.status() == 200
     for name in ["Loon", "Eider"] {
-      expect not gets_in(ann.client) and not gets_in(second)
+      expect not gets_in(ann) and not gets_in(second)
       expect try_login("ann", "ann password").status() == 401
       rename = json.object().put("name", name).finish()
       expect propose(holder_of(changed), rename).status() == 200
-      expect try_login("ann", "a new password").text_at("id") == ann.id
+      expect try_login("ann", "a new password").text_at("id") == id
       expect gets_in(hal)
 
       power_loss()
@@ -185,7 +187,7 @@ test "whatever fails, the old password and its tokens end together, and stay end
 // Or a thief could keep an account by filling the store.
 test "a password can be changed when the disk is too full for an owner's edit" {
   with_server(() => {
-    ann = moor(harbormaster(), "ann", 1, east: 0)
+    (_, ann) = one_boat()
     main_host().edit_disk(disk => disk.free_bytes = 0)
     expect propose(ann, `{"chain":45}`).status() == 507
     expect change(ann, "ann password", "a new password").status() == 200
@@ -248,7 +250,7 @@ test "guesses that are under way don't hold up logging out everywhere" {
 
 test "a member logs out everywhere when the disk is too full for an owner's edit" {
   with_server(() => {
-    thief = moor(harbormaster(), "ann", 1, east: 0)
+    (_, thief) = one_boat()
     ann = holder_of(try_login("ann", "ann password"))
     main_host().edit_disk(disk => disk.free_bytes = 0)
     expect propose(ann, `{"chain":45}`).status() == 507
@@ -274,7 +276,8 @@ test "whatever fails, a member's tokens end together, and stay ended once that's
 // A thief shares the member's keys, so could use one up, or have its reply sent with nothing done.
 test "logging out everywhere works under an idempotency key that has been used" {
   with_server(() => {
-    thief = moor(harbormaster(), "ann", 1, east: 0).with_header("idempotency-key", "1")
+    (_, stolen) = one_boat()
+    thief = stolen.with_header("idempotency-key", "1")
     expect propose(thief, `{"chain":45}`).status() == 200
     for _ in 0..2 {
       ann = holder_of(try_login("ann", "ann password"))
@@ -363,8 +366,7 @@ test "a reset is asked for by yes in either case, and not by no or an empty valu
 
 test "a reset works when the disk is too full for an owner's edit" {
   with_server(() => {
-    thief = harbormaster()
-    ann = moor(thief, "ann", 1, east: 0)
+    (thief, ann) = one_boat()
     main_host().edit_disk(disk => disk.free_bytes = 0)
     start_with_reset("a new password")
     expect propose(ann, `{"chain":45}`).status() == 507

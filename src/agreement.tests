@@ -7,7 +7,7 @@ import sim
 import server/scenarios { TestClient, kill, start }
 import ./model { Anchor, Boat, Changes, Feet, Figures, Ledge, Model, Threat }
 import ./scenes {
-  Person, accept_without_waiver, accept_waiving, harbormaster, new_diver, propose, sign_up,
+  Person, accept_waiving, accept_without_waiver, harbormaster, new_diver, propose, sign_up,
   with_server,
 }
 

@@ -9,8 +9,7 @@ with scenarios
 
 test "the circles follow the owner's and the harbormaster's edits" {
   with_server(() => {
-    hal = harbormaster()
-    ann = moor(hal, "ann", 1, east: 0)
+    (hal, ann) = one_boat()
     expect ann.get("/moorings/1").json_at("swing") == `{"low_water":60.0,"high_water":50.0}`
 
     expect propose(ann, `{"length":25}`).status() == 200
@@ -24,7 +23,7 @@ test "the circles follow the owner's and the harbormaster's edits" {
 
 test "a boat is taken off the chart, and a new one needs every field" {
   with_server(() => {
-    ann = moor(harbormaster(), "ann", 1, east: 0)
+    (_, ann) = one_boat()
     expect ann.delete("/moorings/1/boat").status() == 204
     expect ann.get("/moorings/1").json_at("swing") == "null"
     expect propose(ann, `{"chain":50}`).text_at("error") == "incomplete_boat"
@@ -34,7 +33,8 @@ test "a boat is taken off the chart, and a new one needs every field" {
 
 test "an owner edits only their own boat, and none of the mooring's other fields" {
   with_server(() => {
-    (ann, bo) = (moor(harbormaster(), "ann", 1, east: 0), sign_up("bo").client)
+    (_, ann) = one_boat()
+    bo = sign_up("bo").client
     expect propose(bo, `{"chain":45}`).status() == 403
     expect bo.delete("/moorings/1/boat").status() == 403
     expect propose(ann, `{"depth":45}`).status() == 400
@@ -45,9 +45,7 @@ test "an owner edits only their own boat, and none of the mooring's other fields
 
 test "a change that crowds a neighbor is held, and the chart stays as it was" {
   with_server(() => {
-    hal = harbormaster()
-    ann = moor(hal, "ann", 1, east: 0)
-    _ = moor(hal, "bo", 2, east: 135)
+    (_, ann, _) = two_neighbors(apart: 135)
     before = ann.get("/moorings").body
 
     held = propose(ann, `{"name":"Puffin","length":25.1}`)
@@ -60,7 +58,7 @@ test "a change that crowds a neighbor is held, and the chart stays as it was" {
 
 test "a change that would touch bottom, or leave the chain short, is held" {
   with_server(() => {
-    ann = moor(harbormaster(), "ann", 1, east: 0)
+    (_, ann) = one_boat()
     expect propose(ann, `{"draft":29.1}`).json_at("hazards.grounding.under_keel") == "0.9"
     expect propose(ann, `{"draft":4,"chain":39.9}`).json_at("hazards.short_chain.needed") == "40.0"
     expect propose(ann, `{"draft":29,"chain":40}`).status() == 200
@@ -69,9 +67,7 @@ test "a change that would touch bottom, or leave the chain short, is held" {
 
 test "a boat that has hazards may be changed in ways that make them no worse" {
   with_server(() => {
-    hal = harbormaster()
-    ann = moor(hal, "ann", 1, east: 0)
-    _ = moor(hal, "bo", 2, east: 130)
+    (hal, ann, _) = two_neighbors(apart: 130)
     _ = hal.patch("/moorings/1", `{"depth":3}`)
     for body in [`{"name":"Puffin"}`, `{"chain":49}`, `{"draft":3.5}`] {
       eased = propose(ann, body)
@@ -96,8 +92,8 @@ test "a crowded boat is held if it grows at high water, even if it shrinks at lo
 
 test "of two proposals that are safe alone and clash together, just one is accepted" {
   with_server(() => {
-    hal = harbormaster()
-    owners = [moor(hal, "ann", 1, east: 0), moor(hal, "bo", 2, east: 140)]
+    (hal, ann, bo) = two_neighbors(apart: 140)
+    owners = [ann, bo]
     statuses = simulate(only: [], () => tasks.map_index(2, i => {
       propose(owners[i], `{"length":28}`, mooring: i + 1).status()
     }))
@@ -109,9 +105,7 @@ test "of two proposals that are safe alone and clash together, just one is accep
 
 test "a held proposal is told the longest chain that works with the rest of it" {
   with_server(() => {
-    hal = harbormaster()
-    ann = moor(hal, "ann", 1, east: 0)
-    _ = moor(hal, "bo", 2, east: 167)
+    (hal, ann, _) = two_neighbors(apart: 167)
     _ = moor(hal, "cy", 3, east: -500)
 
     // The circle may have a radius of 97 feet. That leaves 72 for the chain, which takes 78.
@@ -123,9 +117,7 @@ test "a held proposal is told the longest chain that works with the rest of it" 
 
 test "no chain is offered for a boat that's too long or too deep" {
   with_server(() => {
-    hal = harbormaster()
-    ann = moor(hal, "ann", 1, east: 0)
-    _ = moor(hal, "bo", 2, east: 130)
+    (_, ann, _) = two_neighbors(apart: 130)
 
     // High water needs 40 feet of chain, which reaches 26.5 at low water.
     expect propose(ann, `{"length":33.5}`).json_at("longest_chain") == "40.0"

@@ -1,8 +1,7 @@
-import json
 import tasks
 import server/scenarios { Reply, TestClient, anonymous, kill, power_loss, start }
 import ./scenes {
-  accept_without_waiver, accept_waiving, boat, chart_ledge, harbormaster, hen, moor, new_diver,
+  accept_waiving, accept_without_waiver, boat, chart_ledge, harbormaster, hen, moor, new_diver,
   one_boat, propose, survey_as_written, two_neighbors, with_old_chart, with_server,
 }
 
@@ -26,22 +25,13 @@ test "a ledge is charted, replaced whole, and removed" {
   })
 }
 
-// A rock at depth 0, due east or west of the origin, as ledge 1.
-fn chart_rock(hal: TestClient, name: Str, east: Int) -> Reply {
-  rock = json.object().put("east", east).put("north", 0).finish()
-  hal.put(
-    "/ledges/1",
-    json.object().put("name", name).put("depth", 0).raw("outline", "[{rock}]").finish(),
-  )
-}
-
 test "a ledge isn't replaced by one with another name, until it's removed" {
   with_server(() => {
     (hal, ann, _) = two_neighbors(apart: 162)
-    charted = chart_rock(hal, "The Hen", east: -30)
+    charted = chart_ledge(hal, 1, depth: 0, [(-30, 0)], name: "The Hen")
     expect charted.json_at("threatens") == "[1]"
     for name in ["The Chick", "the hen", "The Hen "] {
-      refused = chart_rock(hal, name, east: 900)
+      refused = chart_ledge(hal, 1, depth: 0, [(900, 0)], name)
       expect refused.status() == 409 and refused.text_at("error") == "number_taken"
     }
 
@@ -49,10 +39,10 @@ test "a ledge isn't replaced by one with another name, until it's removed" {
     expect ann.get("/ledges/1").body == charted.body
     expect threats_to(ann, 1) == `[{"ledge":1,"gap":-30.0,"under_keel":-4.0}]`
 
-    moved = chart_rock(hal, "The Hen", east: -300)
+    moved = chart_ledge(hal, 1, depth: 0, [(-300, 0)], name: "The Hen")
     expect moved.status() == 200 and moved.json_at("threatens") == "[]"
     expect hal.delete("/ledges/1").status() == 204
-    expect chart_rock(hal, "The Chick", east: 900).status() == 200
+    expect chart_ledge(hal, 1, depth: 0, [(900, 0)], name: "The Chick").status() == 200
   })
 }
 
@@ -60,7 +50,7 @@ test "of two ledges that are charted under one number at once, just one is taken
   with_server(() => {
     (hal, names) = (harbormaster(), ["The Hen", "The Chick"])
     statuses = simulate(only: [], () => tasks.map_index(2, i => {
-      chart_rock(hal, names[i], east: 0).status()
+      chart_ledge(hal, 1, depth: 0, [(0, 0)], name: names[i]).status()
     }))
 
     expect statuses.sorted() == [200, 409]

@@ -5,7 +5,7 @@ import server/access_test { Customer }
 import server/request_search
 import server/scenarios { Reply, TestClient, as_user, fill_in_path, served_routes }
 import ./scenes {
-  accept_waiving, add_mooring, chart_ledge, harbormaster, moor, new_diver, propose, sign_up, survey,
+  accept_waiving, add_mooring, chart_ledge, harbormaster, moor, new_diver, propose, survey,
   two_neighbors, with_server,
 }
 

@@ -1,6 +1,7 @@
 import server/scenarios { TestClient, anonymous, kill, start }
 import ./scenes {
-  add_mooring, harbormaster, moor, propose, set_owner, sign_up, survey, with_server,
+  add_mooring, harbormaster, moor, one_boat, propose, set_owner, sign_up, survey, two_neighbors,
+  with_server,
 }
 
 with scenarios
@@ -66,9 +67,7 @@ test "members read the chart a page at a time, in the order of its numbers" {
 
 test "a shallower depth is recorded, and both boats that it crowds are listed" {
   with_server(() => {
-    hal = harbormaster()
-    ann = moor(hal, "ann", 1, east: 0)
-    _ = moor(hal, "bo", 2, east: 130)  // This leaves exactly the clearance.
+    (hal, ann, _) = two_neighbors(apart: 130)  // This leaves exactly the clearance.
     _ = moor(hal, "cy", 3, east: 1_000)
     expect ann.get("/hazards").int_at("items.size") == 0
 
@@ -86,8 +85,7 @@ fn hazards_at(hal: TestClient, depth: Str) -> Text {
 
 test "a keel that's too near the bottom is a hazard, and so is a chain that high water outgrows" {
   with_server(() => {
-    hal = harbormaster()
-    _ = moor(hal, "ann", 1, east: 0)
+    (hal, _) = one_boat()
     expect hazards_at(hal, "5") == `{"crowding":[],"grounding":null,"short_chain":null,"ledges":[]}`
     expect hazards_at(hal, "4.9")
       == `{"crowding":[],"grounding":{"under_keel":0.9,"needed":1.0},"short_chain":null,"ledges":[]}`
@@ -100,8 +98,7 @@ test "a keel that's too near the bottom is a hazard, and so is a chain that high
 
 test "an empty mooring is removed, and its number starts afresh" {
   with_server(() => {
-    hal = harbormaster()
-    ann = moor(hal, "ann", 1, east: 0)
+    (hal, ann) = one_boat()
     expect survey(hal, 1, east: 5).status() == 201
     expect hal.delete("/moorings/1").text_at("error") == "occupied"
     _ = ann.delete("/moorings/1/boat")

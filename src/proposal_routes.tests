@@ -1,6 +1,6 @@
 import server/scenarios { Reply, TestClient, kill, start }
 import ./scenes {
-  accept_without_waiver, accept_waiving, moor, propose, set_owner, sign_up, two_neighbors,
+  accept_waiving, accept_without_waiver, moor, propose, set_owner, sign_up, two_neighbors,
   with_server,
 }
 

@@ -39,14 +39,19 @@ fn with_saved(files: [(Str, [u8])], scene: fn()) {
 
 pub data Person { id: Text, client: TestClient }
 
-fn enter(path: Str, name: Str) -> Person {
-  reply = anonymous().post(path, "name={name}&password={name}+password", :form)
+// `path` is /join or /login.
+pub fn enter(path: Str, name: Str, password: Str) -> Reply {
+  anonymous().post(path, json.object().put("name", name).put("password", password).finish())
+}
+
+pub fn sign_up(name: Str) -> Person {
+  reply = enter("/join", name, "{name} password")
   Person { id: reply.text_at("id"), client: as_user(name).with_login(reply) }
 }
 
-pub fn sign_up(name: Str) -> Person { enter("/join", name) }
-
-pub fn harbormaster() -> TestClient { enter("/login", "hal").client }
+pub fn harbormaster() -> TestClient {
+  as_user("hal").with_login(enter("/login", "hal", "hal password"))
+}
 
 // The tests' moorings lie on a line from west to east, in 30 feet of water.
 pub fn add_mooring(hal: TestClient, number: Int, east: Int) -> Reply {
@@ -128,10 +133,16 @@ pub fn two_neighbors(apart: Int) -> (TestClient, TestClient, TestClient) {
 pub const hen: List<(Int, Int)> = [(100, -50), (140, -50), (140, 50), (100, 50)]
 
 // Each corner is (east, north).
-pub fn chart_ledge(caller: TestClient, number: Int, depth: Int, corners: [(Int, Int)]) -> Reply {
+pub fn chart_ledge(
+  caller: TestClient,
+  number: Int,
+  depth: Int,
+  corners: [(Int, Int)],
+  name: Str = "Ledge",
+) -> Reply {
   outline =
     corners.map(((east, north)) => json.object().put("east", east).put("north", north).finish())
   ledge =
-    json.object().put("name", "Ledge").put("depth", depth).raw("outline", "[{outline.join(",")}]")
+    json.object().put("name", name).put("depth", depth).raw("outline", "[{outline.join(",")}]")
   caller.put("/ledges/{number}", ledge.finish())
 }

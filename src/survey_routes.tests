@@ -5,7 +5,7 @@ import tasks
 import server/scenarios { main_host, power_loss, start }
 import ./feet { Feet }
 import ./scenes {
-  add_mooring, harbormaster, moor, new_diver, propose, survey, survey_as_written, two_neighbors,
+  add_mooring, harbormaster, new_diver, one_boat, propose, survey, survey_as_written, two_neighbors,
   with_server,
 }
 
@@ -13,9 +13,8 @@ with scenarios
 
 test "a position that reveals a collision is recorded, and both boats are listed" {
   with_server(() => {
-    hal = harbormaster()
-    (ann, dee) = (moor(hal, "ann", 1, east: 0), new_diver(hal, "dee"))
-    _ = moor(hal, "bo", 2, east: 140)
+    (hal, ann, _) = two_neighbors(apart: 140)
+    dee = new_diver(hal, "dee")
     expect survey(dee.client, 1, east: 5).int_at("hazards.crowding.size") == 0
 
     recorded = survey(dee.client, 1, east: 35)
@@ -90,8 +89,8 @@ test "no other measurement is rounded" {
 
 test "only a diver records a position, and only while they are one" {
   with_server(() => {
-    hal = harbormaster()
-    (ann, dee) = (moor(hal, "ann", 1, east: 0), new_diver(hal, "dee"))
+    (hal, ann) = one_boat()
+    dee = new_diver(hal, "dee")
     expect hal.get("/members").text_at("items.2.role") == "diver"
     expect survey(ann, 1, east: 5).status() == 403
     expect survey(dee.client, 2, east: 5).status() == 404
@@ -104,8 +103,8 @@ test "only a diver records a position, and only while they are one" {
 
 test "an owner, a diver and the harbormaster edit one mooring at once, and every edit is kept" {
   with_server(() => {
-    hal = harbormaster()
-    (ann, dee) = (moor(hal, "ann", 1, east: 0), new_diver(hal, "dee").client)
+    (hal, ann) = one_boat()
+    dee = new_diver(hal, "dee").client
     _ = simulate(only: [], () => tasks.map_index(4, i => match i {
       0 => propose(ann, `{"chain":52}`)
       1 => propose(ann, `{"length":22}`)
@@ -122,8 +121,8 @@ test "an owner, a diver and the harbormaster edit one mooring at once, and every
 test "a position is recorded when the disk is too full for an owner's edit" {
   owner_is_first = each(true, false)
   with_server(() => {
-    hal = harbormaster()
-    (ann, dee) = (moor(hal, "ann", 1, east: 0), new_diver(hal, "dee").client)
+    (hal, ann) = one_boat()
+    dee = new_diver(hal, "dee").client
     main_host().edit_disk(disk => disk.free_bytes = 0)
     if owner_is_first { expect propose(ann, `{"chain":45}`).status() == 507 }
 
