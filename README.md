@@ -245,7 +245,7 @@ All but the last three are also checked before each change is saved.
 
 ## What's only tested, or checked as it runs
 - The chart's size is checked before every change is saved.
-- src/chart.tests and src/state.tests break each checked rule on purpose, and see it refused.
+- src/chart.tests breaks each checked rule on purpose, and sees it refused.
 - src/agreement.tests compares the server with a plain model over long runs of edits. It and the
   routes' own tests cover that each route makes the edit that was asked for, its JSON, and the other
   fields in a reply.

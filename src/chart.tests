@@ -1,9 +1,10 @@
-// Edits with the slips that a later one might have, to show that `State.rules` refuses them.
-// They're here because no other file may write the chart's tables. Most are made by the
-// harbormaster, who has the right to every field.
+// These tests break each rule that `State.rules` checks, with the slips that a later edit might
+// have. The routes never do, so nothing else would notice if a rule were weakened or removed.
+// They're here because no other file may write the chart's tables. Most of the edits are made by
+// the harbormaster, who has the right to every field.
 import server/saved_state
 import ./access { Role }
-import ./feet { BoatLength, Clearance, Coordinate, LedgeDepth }
+import ./feet { BoatLength, Clearance, Coordinate, Feet, LedgeDepth }
 import ./state { State }
 
 // In 30 feet of water, its circle's radius is 60 feet at low water and 50 at high.
@@ -20,7 +21,7 @@ fn neighbors(gap: Coordinate) -> Chart {
   chart
 }
 
-// The name of the first rule that the edit breaks.
+// The name of the first rule that the edit breaks, or its message if it has one, as a limit does.
 fn broken_rule<E>(
   chart: Chart,
   make_edit: fn(edit Chart) fails E,
@@ -46,7 +47,9 @@ const crowding_rule = "no boat is given a circle that crowds a neighbor without 
 const riding_rule = "no boat is given a draft that's too deep, or a chain that's too short"
 const ledge_rule = "no boat is given a circle or a draft that a ledge threatens"
 const lapsing_rule = "a waiver lapses when either boat grows or goes"
+const rights_rule = "nobody edits a field that isn't theirs"
 const apart_rule = "an edit of one person's fields leaves the others' as they were"
+const survey_rule = "a diver's survey is charted, and is never changed"
 
 test "a circle may grow as far as the clearance, and no farther" {
   (chart, number) = (neighbors(gap: 15), each(1, 2))
@@ -189,9 +192,12 @@ test "a waiver is granted only for less than the harbor's clearance, but outlast
   expect broken_rule(chart, edited => edited.harbor.swing_clearance = 1) is none
 }
 
+fn proposal_of(changes: BoatChanges) -> Proposal {
+  Proposal { id: "p", changes, proposed_at: Moment.epoch() }
+}
+
 fn with_longer_boat_held(take chart: Chart) -> Chart {
-  changes = BoatChanges { length: 22 }
-  chart.held.put(1, Proposal { id: "p", changes, proposed_at: Moment.epoch() })
+  chart.held.put(1, proposal_of(BoatChanges { length: 22 }))
   chart
 }
 
@@ -220,8 +226,47 @@ test "an owner's edit ends a waiver only by outgrowing it" {
     "ann",
     :owner,
   ) is none
-  expect broken_rule(chart, edited => edited.revoke_waiver(1, 2), "ann", :owner)
-    == "nobody edits a field that isn't theirs"
+  expect broken_rule(chart, edited => edited.revoke_waiver(1, 2), "ann", :owner) == rights_rule
+}
+
+test "a boat and its proposal are edited only by its owner or the harbormaster" {
+  chart = neighbors(gap: 100)
+  proposal = proposal_of(each(BoatChanges { chain: 45 }, BoatChanges { draft: 40 }))
+  expect broken_rule(chart, edited => _ = edited.propose(1, proposal), "ann", :owner) is none
+  expect broken_rule(chart, edited => _ = edited.propose(1, proposal)) is none
+
+  role = each(Role.owner, Role.diver)
+  expect broken_rule(chart, edited => _ = edited.propose(1, proposal), "bo", role) == rights_rule
+}
+
+type HarbormastersEdit =
+  | set_depth
+  | set_owner
+  | set_harbor
+  | grant_waiver
+  | add_ledge
+  | replace_ledge
+  | remove_ledge
+  | add_mooring
+
+fn Chart.make(edit self, which: HarbormastersEdit) {
+  rock = @ledge(1)
+  match which {
+    :set_depth => @set_depth(1, 31)
+    :set_owner => @set_owner(1, "bo")
+    :set_harbor => @set_harbor(Harbor { ..starting_harbor, keel_clearance: 2 })
+    :grant_waiver => @grant_waiver(1, 2, Waiver { clearance: 1 })
+    :add_ledge => @set_ledge(2, rock)
+    :replace_ledge => @set_ledge(1, Ledge { ..rock, depth: 20 })
+    :remove_ledge => @remove_ledge(1)
+    :add_mooring => _ = @add_mooring(4, at(0), 30)
+  }
+}
+
+test "only the harbormaster edits depths, owners, the harbor, waivers, ledges and moorings" {
+  (chart, which) = (beside_rock(distance: 30, depth: 0), each(HarbormastersEdit.all))
+  expect broken_rule(chart, edited => edited.make(which)) is none
+  expect broken_rule(chart, edited => edited.make(which), "ann", :diver) == rights_rule
 }
 
 test "not even the harbormaster's edit of one person's field may change another's" {
@@ -248,7 +293,7 @@ test "only a mooring's owner or the harbormaster changes its hauled boat" {
   expect broken_rule(chart, edited => edited.put(1, now), "ann", :owner) is none
   expect broken_rule(chart, edited => edited.put(1, now)) is none
   expect broken_rule(chart, edited => edited.put(1, now), "bo", each(Role.owner, Role.diver))
-    == "nobody edits a field that isn't theirs"
+    == rights_rule
 }
 
 test "only an empty mooring may be removed" {
@@ -260,6 +305,17 @@ fn survey_by(diver: Str, east: Coordinate) -> Survey {
   Survey { anchor: at(east), diver, recorded_at: Moment.epoch() }
 }
 
+test "an anchor is moved only by a diver, and no survey is added without one" {
+  chart = neighbors(gap: 10)
+  (by_dee, moving, in_place) =
+    (survey_by("dee", east: 50), survey_by("ann", east: 50), survey_by("ann", east: 0))
+  expect broken_rule(chart, edited => edited.record_survey(1, "t", by_dee), "dee", :diver) is none
+  expect broken_rule(chart, edited => edited.record_survey(1, "t", moving), "ann", :owner)
+    == rights_rule
+  expect broken_rule(chart, edited => edited.record_survey(1, "t", in_place), "ann", :owner)
+    == survey_rule
+}
+
 test "a survey is charted under its diver's name, and only another one overrides it" {
   var chart = neighbors(gap: 10)
   chart.record_survey(1, "s", survey_by("dee", east: 50))
@@ -269,11 +325,44 @@ test "a survey is charted under its diver's name, and only another one overrides
     == "an anchor is moved only by a survey"
 
   slip = each(0..4)
-  expect "a diver's survey is charted, and is never changed"
-    == broken_rule(chart, edited => match slip {
-      0 => edited.record_survey(1, "t", survey_by("dee", east: 60))
-      1 => edited.surveys.put((1, "t"), survey_by("hal", east: 60))
-      2 => edited.surveys.put((1, "s"), survey_by("hal", east: 50))
-      else => edited.surveys.remove((1, "s"))
-    })
+  expect survey_rule == broken_rule(chart, edited => match slip {
+    0 => edited.record_survey(1, "t", survey_by("dee", east: 60))
+    1 => edited.surveys.put((1, "t"), survey_by("hal", east: 60))
+    2 => edited.surveys.put((1, "s"), survey_by("hal", east: 50))
+    else => edited.surveys.remove((1, "s"))
+  })
+}
+
+test "the chart has at most 3,000 moorings" {
+  (last, expected) = each<(Int, Text?)>((3_000, none), (3_001, "The chart is full."))
+  expect expected == broken_rule(Chart(), chart => {
+    for number in 1..=last { _ = chart.add_mooring(number, at(0), 30) }
+  })
+}
+
+test "the chart has at most 10,000 waivers" {
+  (count, expected) =
+    each<(Int, Text?)>((10_000, none), (10_001, "The chart has too many waivers."))
+  expect expected == broken_rule(Chart(), chart => {
+    for number in 1..=201 {
+      chart.moorings.put(number, Mooring {
+        anchor: at(Feet.units(number * 2_000)),
+        depth: 30,
+        boat: tern,
+      })
+    }
+
+    for i in 0..count {
+      chart.grant_waiver(1 + i % 100, 101 + i / 100, Waiver { clearance: 1 })
+    }
+  })
+}
+
+test "the chart has at most 200 ledges" {
+  (last, expected) = each<(Int, Text?)>((200, none), (201, "The chart has too many ledges."))
+  expect expected == broken_rule(Chart(), chart => {
+    for number in 1..=last {
+      chart.set_ledge(number, Ledge { name: "Hen", depth: 0, outline: [at(0)] })
+    }
+  })
 }
