@@ -37,6 +37,18 @@ test "a member may join and log in with a form, as well as with JSON" {
   })
 }
 
+test "logging out ends just the token that it's sent with, even after a restart" {
+  with_server(() => {
+    (_, first, _) = two_neighbors(apart: 130)
+    second = holder_of(try_login("ann", "ann password"))
+    expect first.post("/logout", "").status() == 204
+    expect not gets_in(first) and gets_in(second)
+
+    start([])
+    expect not gets_in(first) and gets_in(second)
+  })
+}
+
 test "a new password ends the old one and every earlier token, and the member keeps their mooring" {
   with_server(() => {
     (hal, ann) = one_boat()
@@ -148,6 +160,15 @@ test "a chart that has members and no harbormaster gets one at a restart, and th
     expect listed.int_at("items.size") == 51
     expect listed.text_at("items.0.role") == "owner"
     expect listed.text_at("items.50.role") == "harbormaster"
+  })
+}
+
+test "a start doesn't make a harbormaster of a member who has already joined under that name" {
+  scenarios.run(main.main, () => {
+    ann = sign_up("ann").client
+    start(["HARBORMASTER_NAME=ann", "HARBORMASTER_PASSWORD=another password"])
+    expect try_login("ann", "another password").status() == 401
+    expect gets_in(ann) and ann.get("/members").status() == 403
   })
 }
 

@@ -320,6 +320,37 @@ test "a launch that's no longer safe is held, whoever sends it, and the boat sta
   })
 }
 
+test "taking a boat off an empty mooring ends its held launch, and leaves it hauled" {
+  with_server(() => {
+    (_, ann, bo) = two_neighbors(apart: 130)
+    haul(ann)
+    expect propose(bo, `{"length":28}`, mooring: 2).status() == 200
+    held = send_launch(ann)
+    expect held.status() == 202 and held.json_at("hazards.crowding.0.gap") == "2.0"
+
+    haul(ann)
+    expect ann.get("/moorings/1/proposal").status() == 404
+    expect hauled(ann) == tern
+  })
+}
+
+test "another boat's figures keep the old one's hazards and waivers, unless the mooring is empty" {
+  with_server(() => {
+    (hal, ann, _) = two_neighbors(apart: 130)
+    expect hal.put("/waivers/1/2", `{"clearance":5}`).status() == 200
+    expect chart_ledge(hal, 1, depth: 0, [(-30, 0)]).status() == 200
+    shorter = `{"name":"Loon","length":19,"draft":4,"chain":50}`
+    changed = propose(ann, shorter)
+    expect changed.status() == 200
+    expect changed.json_at("hazards.ledges") == `[{"ledge":1,"gap":-29.0,"under_keel":-4.0}]`
+    expect ann.get("/waivers").json_at("items") == `[{"moorings":[1,2],"clearance":5.0}]`
+
+    haul(ann)
+    expect ann.get("/waivers").json_at("items") == "[]"
+    expect propose(ann, shorter).status() == 202
+  })
+}
+
 test "a boat that needed a waiver needs a new one, which the harbormaster gives on accepting it" {
   with_server(() => {
     (hal, ann, _) = two_neighbors(apart: 130)

@@ -1,7 +1,7 @@
 import server/scenarios { Reply, TestClient, kill, start }
 import ./scenes {
-  accept_waiving, accept_without_waiver, moor, propose, set_owner, sign_up, two_neighbors,
-  with_server,
+  accept_waiving, accept_without_waiver, moor, propose, set_owner, sign_up, survey,
+  survey_as_written, two_neighbors, with_server,
 }
 
 with scenarios
@@ -54,6 +54,20 @@ test "a held proposal ends when it's withdrawn or turned down, or its boat or it
   })
 }
 
+test "a held proposal outlasts edits that change nothing, but not the harbormaster's of its field" {
+  with_server(() => {
+    (hal, ann, _) = two_neighbors(apart: 130)
+    held = propose(ann, `{"length":22}`)
+    expect held.status() == 202
+    expect propose(ann, `{}`).status() == 200
+    expect set_owner(hal, 1, hal.get("/moorings/1").text_at("owner")).status() == 200
+    expect ann.get("/moorings/1/proposal").text_at("id") == held.text_at("id")
+
+    expect propose(hal, `{"length":19}`).status() == 200
+    expect ann.get("/moorings/1/proposal").status() == 404
+  })
+}
+
 test "the harbormaster accepts a held proposal by waiving each neighbor that it crowds" {
   with_server(() => {
     (hal, ann, _) = two_neighbors(apart: 130)
@@ -69,6 +83,24 @@ test "the harbormaster accepts a held proposal by waiving each neighbor that it 
       == `[{"moorings":[1,2],"clearance":5.0},{"moorings":[1,3],"clearance":5.0}]`
     expect ann.get("/hazards").int_at("items.size") == 0
     expect accept_waiving(hal, id, [2, 3], clearance: 5).status() == 404
+  })
+}
+
+test "an acceptance is judged against the chart as it is then, down to the waiver's clearance" {
+  with_server(() => {
+    (hal, ann, _) = two_neighbors(apart: 130)
+    held = propose(ann, `{"length":22}`)
+    expect held.status() == 202 and held.json_at("hazards.crowding.0.gap") == "8.0"
+    id = held.text_at("id")
+
+    expect survey_as_written(hal, 2, "126.9", "0").status() == 201
+    refused = accept_waiving(hal, id, [2], clearance: 5)
+    expect refused.status() == 409 and refused.text_at("error") == "still_held"
+
+    expect survey(hal, 2, east: 127).status() == 201
+    expect accept_waiving(hal, id, [2], clearance: 5).status() == 200
+    expect ann.get("/waivers").json_at("items") == `[{"moorings":[1,2],"clearance":5.0}]`
+    expect ann.get("/hazards").int_at("items.size") == 0
   })
 }
 

@@ -55,6 +55,25 @@ test "a waiver stands when an anchor moves, and covers only the clearance that i
   })
 }
 
+test "a waiver outlasts a lower clearance and a larger tide, but not that tide's correction" {
+  with_server(() => {
+    (hal, _, _) = two_neighbors(apart: 130)
+    expect hal.put("/waivers/1/2", `{"clearance":5}`).status() == 200
+    expect survey(hal, 2, east: 126).status() == 201
+    for body in [`{"swing_clearance":4}`, `{"swing_clearance":10}`, `{"tide_range":18}`] {
+      expect hal.patch("/harbor", body).status() == 200
+      expect hal.get("/waivers").json_at("items") == `[{"moorings":[1,2],"clearance":5.0}]`
+      expect hal.get("/hazards").int_at("items.size") == 0
+    }
+
+    expect hal.patch("/harbor", `{"tide_range":10}`).status() == 200
+    expect waiver_count(hal) == 0
+    at_risk = hal.get("/hazards")
+    expect at_risk.json_at("items.0.hazards.crowding") == `[{"neighbor":2,"gap":6.0,"needed":10.0}]`
+    expect at_risk.json_at("items.1.hazards.crowding") == `[{"neighbor":1,"gap":6.0,"needed":10.0}]`
+  })
+}
+
 test "a waiver doesn't pass to the next boat" {
   with_server(() => {
     (_, ann, _) = waived_neighbors()
