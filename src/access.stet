@@ -4,7 +4,7 @@ import json { Json }
 import server/http
 import server/saved_state { Tx }
 import server/verbs
-import ./mooring { Mooring }
+import ./mooring { Mooring, Survey }
 
 // Each role may do all that the ones above it in this table may. Accounts store the rank.
 pub table Role | rank: Int {
@@ -20,7 +20,7 @@ pub type Harbormaster = http.Staff<Text>
 
 pub type Diver = verbs.HasRole<Text, 1>
 
-pub fn is_diver(tx: Tx) -> Bool { tx.role >= Role.diver.rank }
+fn is_diver(tx: Tx) -> Bool { tx.role >= Role.diver.rank }
 
 pub fn is_harbormaster(tx: Tx) -> Bool { tx.role >= Role.harbormaster.rank }
 
@@ -37,6 +37,8 @@ pub fn may_edit_boat(tx: Tx, mooring: Mooring) -> Bool {
 pub fn check_may_edit_boat(tx: Tx, mooring: Mooring) {
   if not may_edit_boat(tx, mooring) { fail error.forbidden(code: "not_your_mooring") }
 }
+
+pub fn may_record(tx: Tx, survey: Survey) -> Bool { is_diver(tx) and survey.diver == tx.user_id }
 
 // The routes refuse a caller before this is asked. It's for the day that one of them forgets to.
 pub fn may_change(tx: Tx, before: Mooring?, after: Mooring?) -> Bool {

@@ -1,6 +1,8 @@
-// The tests that `State.rules` makes of every change, whichever edit or route it came from. They
-// look only at the chart before and after, and don't call the code that finds hazards or lapses
-// waivers, so one slip can't fool both.
+// The checks that `State.rules` makes of every change, in its order. Each says which rules of
+// NOTES.md it keeps. They look only at the chart before and after, and at who made the change. They
+// don't call the code that finds hazards or lapses waivers, so one slip can't fool both.
+import server/saved_state { Tx }
+import ./access
 import ./chart { Chart }
 import ./harbor { Harbor }
 import ./mooring { Boat, Mooring, Number, Pair }
@@ -90,15 +92,6 @@ fn keeps_off_ledges(chart: Chart, mooring: Mooring, boat: Boat) -> Bool {
   true
 }
 
-// Rule 4: nobody, not even the harbormaster, overrides a measured position but by another.
-pub fn moved_anchors_were_surveyed(before: Chart, after: Chart) -> Bool {
-  after.moorings.all_changes(before.moorings, (number, old_row, new_row) => {
-    (some(was), some(now)) = (old_row, new_row) else return true
-    now.anchor == was.anchor
-      or after.surveys.count_under(number) > before.surveys.count_under(number)
-  })
-}
-
 // Rule 5. Only the waivers of a boat that has grown or gone are judged, since a chart may have
 // thousands.
 pub fn outgrown_waivers_have_lapsed(before: Chart, after: Chart, by_harbormaster: Bool) -> Bool {
@@ -126,7 +119,7 @@ fn may_stand(before: Chart, after: Chart, key: Pair, by_harbormaster: Bool) -> B
 }
 
 // Whether either of the pair's boats has grown or gone.
-pub fn is_outgrown(before: Chart, after: Chart, key: Pair) -> Bool {
+fn is_outgrown(before: Chart, after: Chart, key: Pair) -> Bool {
   not (keeps_its_circles(before, after, key.0) and keeps_its_circles(before, after, key.1))
 }
 
@@ -162,6 +155,31 @@ fn was_accepted(before: Chart, after: Chart, number: Number) -> Bool {
       == proposal.changes.applied_to(before.moorings.get(number)?.boat)
 }
 
+// Rule 7. Only a waiver that's added or altered is judged, since the harbor may lower its
+// clearance.
+pub fn new_waivers_waive_something(before: Chart, after: Chart) -> Bool {
+  after.waivers.all_changes(before.waivers, (_, _, now) => {
+    granted = now else return true
+    granted.clearance < after.harbor.swing_clearance
+  })
+}
+
+// Rules 6, 10 and 12. Anyone's edit may end a waiver by outgrowing it.
+pub fn edits_are_within_rights(before: Chart, after: Chart, tx: Tx) -> Bool {
+  // A new table won't compile until it's listed here. `surveys_are_charted` says who adds a survey.
+  Chart { harbor, moorings, surveys: _, held, waivers, ledges } = after
+
+  (harbor == before.harbor or access.is_harbormaster(tx))
+    and moorings.all_changes(before.moorings, (_, was, now) => access.may_change(tx, was, now))
+    and held.all_changes(before.held, (number, _, _) => {
+      before.moorings.get(number) is some(mooring) and access.may_edit_boat(tx, mooring)
+    })
+    and waivers.all_changes(before.waivers, (key, _, now) => {
+      access.is_harbormaster(tx) or (now is none and is_outgrown(before, after, key))
+    })
+    and ledges.all_changes(before.ledges, (_, _, _) => access.is_harbormaster(tx))
+}
+
 // Rule 6. The harbormaster has the right to every field, so rights alone wouldn't notice an edit of
 // a depth that also put back an old boat. A mooring isn't removed from under a boat, either.
 pub fn edits_stay_apart(before: Chart, after: Chart) -> Bool {
@@ -171,5 +189,34 @@ pub fn edits_stay_apart(before: Chart, after: Chart) -> Bool {
     now == Mooring { ..was, boat: now.boat, hauled: now.hauled }
       or now == Mooring { ..was, anchor: now.anchor }
       or now == Mooring { ..was, depth: now.depth, owner: now.owner }
+  })
+}
+
+// Rules 4 and 6. A new survey is its sender's own and moves the anchor, and an old one never
+// changes.
+pub fn surveys_are_charted(before: Chart, after: Chart, tx: Tx) -> Bool {
+  after.surveys.all_changes(before.surveys, ((number, _), was, now) => {
+    if not after.moorings.has(number) { return now is none }  // Its history goes with a mooring.
+    was is none
+      and now is some(survey)
+      and access.may_record(tx, survey)
+      and after.moorings.get(number)?.anchor == survey.anchor
+  })
+}
+
+// Rule 4. Nobody, not even the harbormaster, overrides a measured position but by another.
+pub fn moved_anchors_were_surveyed(before: Chart, after: Chart) -> Bool {
+  after.moorings.all_changes(before.moorings, (number, old_row, new_row) => {
+    (some(was), some(now)) = (old_row, new_row) else return true
+    now.anchor == was.anchor
+      or after.surveys.count_under(number) > before.surveys.count_under(number)
+  })
+}
+
+// Rule 14.
+pub fn ledges_keep_their_names(before: Chart, after: Chart) -> Bool {
+  after.ledges.all_changes(before.ledges, (_, old_row, new_row) => {
+    (some(was), some(now)) = (old_row, new_row) else return true
+    now.name == was.name
   })
 }
