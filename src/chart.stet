@@ -137,29 +137,36 @@ pub fn Chart.propose(edit self, number: Number, proposal: Proposal) -> Bool {
   }
 
   proposed = @proposed_boat(number, proposal.changes)
-  overlaps = @held.get(number) is some(earlier) and earlier.changes.overlaps(proposal.changes)
-  if overlaps { @check_none_left_out(number, proposal.changes) }
-  if not @try_boat(number, proposed, offer: none) {
-    @check_none_left_out(number, proposal.changes)
-    @held.put(number, proposal)
-    return false
+
+  // A held proposal that sets any of the same fields has to go, or accepting it would undo this
+  // change. That comes first, so that a refusal leaves the boat as it was.
+  if @held.get(number) is some(earlier) and earlier.changes.overlaps(proposal.changes) {
+    @supersede_held(number, proposal.changes)
   }
 
-  if overlaps { @drop_proposal(number) }
-  true
+  if @try_boat(number, proposed, offer: none) { return true }
+
+  // A mooring holds only one proposal, so any other has to go too.
+  @supersede_held(number, proposal.changes)
+  @held.put(number, proposal)
+  false
 }
 
-// Fails unless these changes may take the place of the mooring's held proposal, if it has one.
-fn Chart.check_none_left_out(self, number: Number, changes: BoatChanges) {
+// Rule 13. Ends the mooring's held proposal, if it has one, in favor of these changes. Fails, and
+// changes nothing, unless they give every field that it would have changed.
+fn Chart.supersede_held(edit self, number: Number, changes: BoatChanges) {
   earlier = @held.get(number) else return
   missing = changes.leaves_out(earlier.changes, @mooring(number).boat)
-  first = missing.first() else return
-  var fields: error.Sentence = "{first}"
-  for field in missing[1..] { fields = "{fields}, {field}" }
-  fail error.conflict(
-    "this leaves out the held proposal's {fields}: send each too, or withdraw the proposal",
-    code: "leaves_out",
-  )
+  if missing.first() is some(first) {
+    var fields: error.Sentence = "{first}"
+    for field in missing[1..] { fields = "{fields}, {field}" }
+    fail error.conflict(
+      "this leaves out the held proposal's {fields}: send each too, or withdraw the proposal",
+      code: "leaves_out",
+    )
+  }
+
+  @drop_proposal(number)
 }
 
 // Accepts the mooring's held proposal, unless something that the offer doesn't cover still holds
@@ -297,6 +304,8 @@ pub fn Chart.launch(edit self, number: Number, id: Text, proposed_at: Moment) ->
 
   Boat { name, length, draft, chain } = @mooring(number).hauled
     else fail error.conflict("that mooring has no hauled boat", code: "nothing_hauled")
+
+  // This gives all four fields, so it can't be refused for leaving out any of a held proposal's.
   changes = BoatChanges { name, length, draft, chain }
   @propose(number, Proposal { id, changes, proposed_at })
 }
