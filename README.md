@@ -155,7 +155,7 @@ logins get 503 too, even after a restart. With 128 MB full, they still worked.
 ## What's proved
 A boat is *new* only when it goes on an empty mooring. Sending another boat's figures for a mooring
 that has one is a change to the boat that's there, so it can keep that boat's hazards and waivers.
-src/promises.stet has the other terms that the claims use.
+src/promises.stet has the main promises, and src/promises_terms.stet the words that they use.
 
 **Of every route,** including any that's added later. These are in `State.rules`, in src/state.stet.
 All but the last three are also checked before each change is saved.
