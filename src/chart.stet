@@ -179,6 +179,19 @@ pub fn Chart.accept(edit self, number: Number, id: Str, offer: WaiverOffer?) {
     promises.no_waiver_is_outgrown(old self, self, by_harbormaster: true)
   }
 
+  // These follow from the other claims, but the proofs of `State.rules` need them spelled out.
+  claim every neighbor: Number {
+    if promises.has_grown(old self, self, number) {
+      not promises.is_crowded(self, number, neighbor)
+    }
+  }
+
+  claim every key: Pair {
+    if @waivers.row(key) is some(waiver) and (old self).waivers.row(key) != waiver {
+      waiver.clearance < @harbor.swing_clearance
+    }
+  }
+
   claim promises.others_are_unchanged(old self, self, number)
   claim identical(@surveys, (old self).surveys)
   claim if (old self).held.row(number) is some(waiting)

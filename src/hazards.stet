@@ -35,6 +35,8 @@ pub fn find(plot: Plot, number: Number, mooring: Mooring) -> Hazards {
     not promises.would_crowd(plot.chart, number, mooring, neighbor)
   }
 
+  // The next claim covers this one, but without it `review.objections` and `Chart.try_boat` are
+  // proved only by a long search.
   claim result.ledges.is_empty()
     == every ledge: Number { not promises.is_threatened(plot.chart, mooring, ledge) }
   claim every ledge: Number {

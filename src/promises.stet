@@ -9,7 +9,7 @@ import ./feet { Chain, Feet }
 import ./harbor { Harbor }
 import ./hazards { Hazards }
 import ./ledge { Ledge, Threat }
-import ./mooring { Boat, BoatChanges, Mooring, Number, Pair, Proposal, Waiver }
+import ./mooring { Boat, BoatChanges, Mooring, Number, Pair, Proposal, Swing, Waiver }
 import ./outline
 import ./review { WaiverOffer }
 import ./swing
@@ -153,26 +153,54 @@ pub spec fn is_longest_workable(
     }
 }
 
-// Each hazard that's shown has the right figures, for a mooring with these fields.
-pub spec fn has_true_figures(
+// Just the hazards that the mooring has are shown, and their figures are right.
+pub spec fn are_its_hazards(
   chart: Chart,
   number: Number,
-  mooring: Mooring,
+  charted: Mooring,
   shown: Hazards,
 ) -> Bool {
-  (every found in shown.crowding {
-    gap(mooring, chart.moorings.row(found.neighbor)) == found.gap
-      and found.needed == needed_gap(chart, number, mooring, found.neighbor)
-  })
-    and (if shown.grounding is some(found) {
-      mooring.boat is some(boat)
-        and found.under_keel + boat.draft == mooring.depth
-        and found.needed == chart.harbor.keel_clearance
+  shown.is_empty() == is_safe(chart, number, charted)
+    and has_true_figures(chart, number, charted, shown)
+    and (shown.grounding is not none) == is_too_shallow(chart.harbor, charted)
+    and (shown.short_chain is not none) == is_too_short(chart.harbor, charted)
+    and (every neighbor: Number {
+      shown.crowding.any(found => found.neighbor == neighbor) == is_crowded(chart, number, neighbor)
     })
-    and (if shown.short_chain is some(found) {
-      mooring.boat is some(boat)
-        and found.chain == boat.chain
-        and found.needed == mooring.depth + chart.harbor.tide_range
+    and every ledge: Number {
+      shown.ledges.any(found => found.ledge == ledge) == is_threatened(chart, charted, ledge)
+    }
+}
+
+// Just the hazards that would hold this boat are shown, and their figures are right.
+pub spec fn are_what_holds_it(
+  chart: Chart,
+  number: Number,
+  charted: Mooring,
+  boat: Boat,
+  shown: Hazards,
+) -> Bool {
+  proposed = Mooring { ..charted, boat }
+  shown.is_empty() == is_acceptable(chart, number, boat, none)
+    and has_true_figures(chart, number, proposed, shown)
+    and (shown.grounding is none) == would_ground_no_worse(chart.harbor, charted, boat)
+    and (shown.short_chain is none) == would_reach_no_worse(chart.harbor, charted, boat)
+    and (every neighbor: Number {
+      shown.crowding.any(found => found.neighbor == neighbor)
+        == needs_waiver(chart, number, proposed, neighbor)
     })
-    and every found in shown.ledges { is_true_threat(chart, mooring, found) }
+    and every ledge: Number {
+      shown.ledges.any(found => found.ledge == ledge)
+        == is_held_by_ledge(chart, number, charted, boat, ledge)
+    }
+}
+
+// If the mooring has a boat, its reach at low and at high water is shown.
+pub spec fn are_its_radii(harbor: Harbor, charted: Mooring, shown: Swing?) -> Bool {
+  if charted.boat is some(boat) {
+    shown is some(radii)
+      and radii.low_water == swing.radius(boat.chain, boat.length, charted.depth)
+      and radii.high_water
+        == swing.radius(boat.chain, boat.length, charted.depth + harbor.tide_range)
+  }
 }

@@ -318,6 +318,30 @@ pub spec fn is_safe(chart: Chart, number: Number, mooring: Mooring) -> Bool {
     and every ledge: Number { not is_threatened(chart, mooring, ledge) }
 }
 
+// Each hazard that's shown has the right figures, for a mooring with these fields.
+pub spec fn has_true_figures(
+  chart: Chart,
+  number: Number,
+  mooring: Mooring,
+  shown: Hazards,
+) -> Bool {
+  (every found in shown.crowding {
+    gap(mooring, chart.moorings.row(found.neighbor)) == found.gap
+      and found.needed == needed_gap(chart, number, mooring, found.neighbor)
+  })
+    and (if shown.grounding is some(found) {
+      mooring.boat is some(boat)
+        and found.under_keel + boat.draft == mooring.depth
+        and found.needed == chart.harbor.keel_clearance
+    })
+    and (if shown.short_chain is some(found) {
+      mooring.boat is some(boat)
+        and found.chain == boat.chain
+        and found.needed == mooring.depth + chart.harbor.tide_range
+    })
+    and every found in shown.ledges { is_true_threat(chart, mooring, found) }
+}
+
 // The same boat is there, but its anchor or its depth has been corrected.
 spec fn is_remeasured(before: Chart, after: Chart, number: Number) -> Bool {
   before.moorings.row(number) is some(was)

@@ -11,7 +11,6 @@ import ./mooring { Boat, BoatChanges, Mooring, Number, Proposal, Swing }
 import ./plot { Plot }
 import ./promises
 import ./review
-import ./swing { radius }
 
 pub data BoatView is Json { name: Text, length: Feet, draft: Feet, chain: Feet }
 
@@ -36,35 +35,8 @@ pub MooringView is Json { writes_null = true }
 pub fn mooring(plot: Plot, number: Number) -> MooringView {
   claim if plot.chart.moorings.row(number) is some(charted) {
     succeeds
-      and result.hazards.is_empty() == promises.is_safe(plot.chart, number, charted)
-      and promises.has_true_figures(plot.chart, number, charted, result.hazards)
-      and (result.hazards.grounding is not none)
-        == promises.is_too_shallow(plot.chart.harbor, charted)
-      and (result.hazards.short_chain is not none)
-        == promises.is_too_short(plot.chart.harbor, charted)
-      and every neighbor: Number {
-        result.hazards.crowding.any(found => found.neighbor == neighbor)
-          == promises.is_crowded(plot.chart, number, neighbor)
-      }
-  }
-
-  claim if plot.chart.moorings.row(number) is some(charted) and charted.boat is some(boat) {
-    succeeds
-      and result.swing is some(radii)
-      and radii.low_water == radius(boat.chain, boat.length, charted.depth)
-      and radii.high_water
-        == radius(boat.chain, boat.length, charted.depth + plot.chart.harbor.tide_range)
-  }
-
-  claim if plot.chart.moorings.row(number) is some(charted) {
-    succeeds and every ledge: Number {
-      result.hazards.ledges.any(found => found.ledge == ledge)
-        == promises.is_threatened(plot.chart, charted, ledge)
-    }
-  }
-
-  claim if plot.chart.moorings.row(number) is some(charted) {
-    succeeds
+      and promises.are_its_hazards(plot.chart, number, charted, result.hazards)
+      and promises.are_its_radii(plot.chart.harbor, charted, result.swing)
       and result.hauled == charted.hauled.map(boat => BoatView {
         name: boat.name,
         length: boat.length,
@@ -104,30 +76,8 @@ pub fn proposal(plot: Plot, number: Number) -> ProposalView {
       and plot.chart.moorings.row(number) is some(charted)
       and waiting.changes.applied_to(charted.boat) is some(proposed) {
     succeeds
+      and promises.are_what_holds_it(plot.chart, number, charted, proposed, result.hazards)
       and promises.is_longest_workable(plot.chart, number, charted, proposed, result.longest_chain)
-      and result.hazards.is_empty() == promises.is_acceptable(plot.chart, number, proposed, none)
-      and promises.has_true_figures(
-        plot.chart,
-        number,
-        Mooring { ..charted, boat: proposed },
-        result.hazards,
-      )
-      and (result.hazards.grounding is none)
-        == promises.would_ground_no_worse(plot.chart.harbor, charted, proposed)
-      and (result.hazards.short_chain is none)
-        == promises.would_reach_no_worse(plot.chart.harbor, charted, proposed)
-      and every neighbor: Number {
-        result.hazards.crowding.any(found => found.neighbor == neighbor) == promises.needs_waiver(
-          plot.chart,
-          number,
-          Mooring { ..charted, boat: proposed },
-          neighbor,
-        )
-      }
-      and every ledge: Number {
-        result.hazards.ledges.any(found => found.ledge == ledge)
-          == promises.is_held_by_ledge(plot.chart, number, charted, proposed, ledge)
-      }
   }
 
   Proposal { id, changes, proposed_at } = error.found(plot.chart.held.get(number))
