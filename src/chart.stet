@@ -4,7 +4,7 @@ import server/store
 import ./feet { Depth, Position }
 import ./harbor { Harbor, starting_harbor }
 import ./hazards { Crowding, Hazards }
-import ./ledge { Ledge }
+import ./ledge { Ledge, LedgeNumber }
 import ./mooring { Boat, BoatChanges, Mooring, Number, Pair, Proposal, Survey, Waiver, pair }
 import ./plot { Plot }
 import ./promises
@@ -17,7 +17,7 @@ pub type Chart {
   pub readonly surveys: store.Table<(Number, Text), Survey> = store.Table(),
   pub readonly held: store.Table<Number, Proposal> = store.Table(),
   pub readonly waivers: store.Table<Pair, Waiver> = store.Table(),
-  pub readonly ledges: store.Table<Number, Ledge> = store.Table(),
+  pub readonly ledges: store.Table<LedgeNumber, Ledge> = store.Table(),
 }
 
 pub Chart is store.Tables { may edit }
@@ -382,11 +382,11 @@ pub fn Chart.revoke_waiver(edit self, a: Number, b: Number) {
 }
 
 // Fails with 404 if there's no such ledge.
-pub fn Chart.ledge(self, number: Number) -> Ledge { error.found(@ledges.get(number)) }
+pub fn Chart.ledge(self, number: LedgeNumber) -> Ledge { error.found(@ledges.get(number)) }
 
 // Adds the ledge or replaces it, whatever boats it threatens. The name has to match, so that no
 // ledge drops off the chart by a slip of a number.
-pub fn Chart.set_ledge(edit self, number: Number, take ledge: Ledge) {
+pub fn Chart.set_ledge(edit self, number: LedgeNumber, take ledge: Ledge) {
   claim identical(self, Chart { ..old self, ledges: @ledges })
   claim fails == ((old self).ledges.row(number) is some(was) and was.name != ledge.name)
   claim if succeeds {
@@ -402,7 +402,7 @@ pub fn Chart.set_ledge(edit self, number: Number, take ledge: Ledge) {
   @ledges.put(number, ledge)
 }
 
-pub fn Chart.remove_ledge(edit self, number: Number) {
+pub fn Chart.remove_ledge(edit self, number: LedgeNumber) {
   claim identical(self, Chart { ..old self, ledges: @ledges })
   claim promises.sets_only_ledge(old self, self, number, none)
 

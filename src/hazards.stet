@@ -4,7 +4,7 @@ import json { Json }
 import ./chart { Chart }
 import ./feet { Feet }
 import ./harbor { Harbor }
-import ./ledge { Ledge, Threat }
+import ./ledge { Ledge, LedgeNumber, Threat }
 import ./mooring { Mooring, Number, pair }
 import ./plot { Plot, Plotted }
 import ./promises
@@ -38,8 +38,8 @@ pub fn find(plot: Plot, number: Number, mooring: Mooring) -> Hazards {
   // The next claim covers this one, but without it `review.objections` and `Chart.try_boat` are
   // proved only by a long search.
   claim result.ledges.is_empty()
-    == every ledge: Number { not promises.is_threatened(plot.chart, mooring, ledge) }
-  claim every ledge: Number {
+    == every ledge: LedgeNumber { not promises.is_threatened(plot.chart, mooring, ledge) }
+  claim every ledge: LedgeNumber {
     result.ledges.any(found => found.ledge == ledge)
       == promises.is_threatened(plot.chart, mooring, ledge)
   }
@@ -122,7 +122,7 @@ fn threats(plot: Plot, mooring: Mooring) -> List<Threat> {
       and promises.is_true_threat(plot.chart, mooring, found)
   }
 
-  claim every ledge: Number {
+  claim every ledge: LedgeNumber {
     if promises.is_threatened(plot.chart, mooring, ledge) {
       result.any(found => found.ledge == ledge)
     }
@@ -135,12 +135,12 @@ fn threats(plot: Plot, mooring: Mooring) -> List<Threat> {
 }
 
 // The moorings whose boats the ledge threatens.
-pub fn threatened_by(chart: Chart, number: Number, ledge: Ledge) -> List<Number> {
+pub fn threatened_by(chart: Chart, number: LedgeNumber, ledge: Ledge) -> List<Number> {
   proved require chart.ledges.row(number) == ledge
 
-  claim every boat: Number {
-    result.has(boat)
-      == (chart.moorings.row(boat) is some(mooring)
+  claim every mooring_number: Number {
+    result.has(mooring_number)
+      == (chart.moorings.row(mooring_number) is some(mooring)
         and promises.is_threatened(chart, mooring, number))
   }
 

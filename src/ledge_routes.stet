@@ -4,8 +4,7 @@ import server/http { Request, Response, SignedIn }
 import server/verbs { Verbs }
 import ./access { Harbormaster }
 import ./feet { LedgeDepth }
-import ./ledge { Ledge }
-import ./mooring { BoatName, Number }
+import ./ledge { Ledge, LedgeName, LedgeNumber }
 import ./outline { Outline }
 import ./state { database }
 import ./views { LedgeView, Page, Paging }
@@ -26,13 +25,13 @@ fn list(_: SignedIn<Text>, request: Request, paging: Paging) -> Page<LedgeView> 
   })
 }
 
-fn show(_: SignedIn<Text>, request: Request, number: Number) -> LedgeView {
+fn show(_: SignedIn<Text>, request: Request, number: LedgeNumber) -> LedgeView {
   database.read(request, state => views.ledge(state.chart, number))
 }
 
-data NewLedge is Json { name: BoatName, depth: LedgeDepth, outline: Outline }
+data NewLedge is Json { name: LedgeName, depth: LedgeDepth, outline: Outline }
 
-fn set(caller: Harbormaster, request: Request, number: Number, new: NewLedge) -> Response {
+fn set(caller: Harbormaster, request: Request, number: LedgeNumber, new: NewLedge) -> Response {
   database.write(request, caller, (state, tx) => {
     access.check_role(tx, :harbormaster)
     state.chart.set_ledge(number, Ledge { name: new.name, depth: new.depth, outline: new.outline })
@@ -40,7 +39,7 @@ fn set(caller: Harbormaster, request: Request, number: Number, new: NewLedge) ->
   })
 }
 
-fn remove(caller: Harbormaster, request: Request, number: Number) -> Response {
+fn remove(caller: Harbormaster, request: Request, number: LedgeNumber) -> Response {
   database.write(request, caller, (state, tx) => {
     access.check_role(tx, :harbormaster)
     _ = state.chart.ledge(number)

@@ -4,7 +4,7 @@ import ./feet { BoatLength, Chain, Clearance, Depth, Draft, Position }
 import ./harbor { Harbor }
 import ./swing { Circle, Radius, Water, radius }
 
-// The number that's painted on the buoy.
+// A mooring's number, which is painted on its buoy.
 pub type Number = Int where 1 <= it <= 99_999
 
 pub type BoatName = Text where 1 <= it.size <= 200

@@ -1,12 +1,12 @@
 // A chart with every boat's circle worked out. One request may compare each circle with thousands
 // of others, and reading a row each time would be most of its work.
 import ./chart { Chart }
-import ./ledge { Ledge }
+import ./ledge { Ledge, LedgeNumber }
 import ./mooring { Number }
 import ./swing { Circle }
 
 pub data Plotted { number: Number, circle: Circle }
-pub data PlottedLedge { number: Number, ledge: Ledge }
+pub data PlottedLedge { number: LedgeNumber, ledge: Ledge }
 
 // The circles are those at low water. Both lists are in the order of their numbers.
 pub type Plot {
@@ -19,7 +19,7 @@ pub type Plot {
     if circle_at(@chart, number) is not none { @circles.any(plotted => plotted.number == number) }
   }
   claim every plotted in @ledges { @chart.ledges.row(plotted.number) == plotted.ledge }
-  claim every number: Number {
+  claim every number: LedgeNumber {
     if @chart.ledges.row(number) is not none { @ledges.any(plotted => plotted.number == number) }
   }
 

@@ -8,7 +8,7 @@ import ./chart { Chart }
 import ./feet { Chain, Feet }
 import ./harbor { Harbor }
 import ./hazards { Hazards }
-import ./ledge { Ledge, Threat }
+import ./ledge { Ledge, LedgeNumber, Threat }
 import ./mooring { Boat, BoatChanges, Mooring, Number, Pair, Proposal, Swing, Waiver }
 import ./outline
 import ./review { WaiverOffer }
@@ -37,7 +37,7 @@ pub spec fn only_measurements_bring_harm(before: Chart, after: Chart) -> Bool {
 
 // Rule 9. Only a boat that the change leaves as it was can be the worse for a ledge.
 pub spec fn changed_boats_keep_off_ledges(before: Chart, after: Chart) -> Bool {
-  every number: Number, ledge: Number {
+  every number: Number, ledge: LedgeNumber {
     after.moorings.row(number)?.boat == before.moorings.row(number)?.boat
       or is_threatened_no_worse(before, after, number, ledge)
   }
@@ -87,7 +87,9 @@ pub spec fn is_sound(chart: Chart) -> Bool {
 pub spec fn does_no_harm(before: Chart, after: Chart) -> Bool {
   (every a: Number, b: Number { crowds_no_worse(before, after, a, b) })
     and every number: Number { rides_no_worse(before, after, number) }
-    and every number: Number, ledge: Number { is_threatened_no_worse(before, after, number, ledge) }
+    and every number: Number, ledge: LedgeNumber {
+      is_threatened_no_worse(before, after, number, ledge)
+    }
 }
 
 // Whether the boat may go on that mooring. Each hazard that it would have is one that it makes no
@@ -97,7 +99,7 @@ pub spec fn is_acceptable(chart: Chart, number: Number, boat: Boat, offer: Waive
   proposed = Mooring { ..was, boat }
   would_ground_no_worse(chart.harbor, was, boat)
     and would_reach_no_worse(chart.harbor, was, boat)
-    and (every ledge: Number { not is_held_by_ledge(chart, number, was, boat, ledge) })
+    and (every ledge: LedgeNumber { not is_held_by_ledge(chart, number, was, boat, ledge) })
     and every neighbor: Number {
       if needs_waiver(chart, number, proposed, neighbor) {
         offer is some(terms)
@@ -167,7 +169,7 @@ pub spec fn are_its_hazards(
     and (every neighbor: Number {
       shown.crowding.any(found => found.neighbor == neighbor) == is_crowded(chart, number, neighbor)
     })
-    and every ledge: Number {
+    and every ledge: LedgeNumber {
       shown.ledges.any(found => found.ledge == ledge) == is_threatened(chart, charted, ledge)
     }
 }
@@ -189,7 +191,7 @@ pub spec fn are_what_holds_it(
       shown.crowding.any(found => found.neighbor == neighbor)
         == needs_waiver(chart, number, proposed, neighbor)
     })
-    and every ledge: Number {
+    and every ledge: LedgeNumber {
       shown.ledges.any(found => found.ledge == ledge)
         == is_held_by_ledge(chart, number, charted, boat, ledge)
     }

@@ -36,7 +36,7 @@ pub proof fn no_change_puts_a_boat_on_a_ledge(
   before: Chart,
   after: Chart,
   number: Number,
-  ledge: Number,
+  ledge: LedgeNumber,
 ) {
   require changed_boats_keep_off_ledges(before, after)
 

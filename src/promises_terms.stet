@@ -109,7 +109,7 @@ pub spec fn ledge_gap(mooring: Mooring, boat: Boat, ledge: Ledge) -> Feet {
 }
 
 // Whether the ledge with this number threatens the boat on a mooring with these fields.
-pub spec fn is_threatened(chart: Chart, mooring: Mooring, ledge: Number) -> Bool {
+pub spec fn is_threatened(chart: Chart, mooring: Mooring, ledge: LedgeNumber) -> Bool {
   mooring.boat is some(boat)
     and chart.ledges.row(ledge) is some(charted)
     and ledge_gap(mooring, boat, charted) < chart.harbor.swing_clearance
@@ -117,7 +117,7 @@ pub spec fn is_threatened(chart: Chart, mooring: Mooring, ledge: Number) -> Bool
 }
 
 // At low water the boat reaches the ledge, and draws all the water that's over it.
-spec fn could_strike(chart: Chart, number: Number, ledge: Number) -> Bool {
+spec fn could_strike(chart: Chart, number: Number, ledge: LedgeNumber) -> Bool {
   chart.moorings.row(number) is some(mooring)
     and mooring.boat is some(boat)
     and chart.ledges.row(ledge) is some(charted)
@@ -139,7 +139,7 @@ pub spec fn is_held_by_ledge(
   number: Number,
   was: Mooring,
   boat: Boat,
-  ledge: Number,
+  ledge: LedgeNumber,
 ) -> Bool {
   proposed = Mooring { ..was, boat }
   is_threatened(chart, proposed, ledge)
@@ -153,7 +153,7 @@ pub spec fn is_threatened_no_worse(
   before: Chart,
   after: Chart,
   number: Number,
-  ledge: Number,
+  ledge: LedgeNumber,
 ) -> Bool {
   now = after.moorings.row(number) else return true
   if not is_threatened(after, now, ledge) { return true }
@@ -167,8 +167,13 @@ pub spec fn is_threatened_no_worse(
 }
 
 // The ledge with that number is now this one, or none, and every other is as it was.
-pub spec fn sets_only_ledge(before: Chart, after: Chart, number: Number, ledge: Ledge?) -> Bool {
-  every key: Number {
+pub spec fn sets_only_ledge(
+  before: Chart,
+  after: Chart,
+  number: LedgeNumber,
+  ledge: Ledge?,
+) -> Bool {
+  every key: LedgeNumber {
     after.ledges.row(key) == if key == number { ledge } else { before.ledges.row(key) }
   }
 }
@@ -271,7 +276,7 @@ pub spec fn is_workable(
   is_acceptable(chart, number, Boat { ..boat, chain }, none)
     and not is_too_short(chart.harbor, proposed)
     and every neighbor: Number { not would_crowd(chart, number, proposed, neighbor) }
-    and every ledge: Number { not is_threatened(chart, proposed, ledge) }
+    and every ledge: LedgeNumber { not is_threatened(chart, proposed, ledge) }
 }
 
 spec fn was_accepted(before: Chart, after: Chart, number: Number) -> Bool {
@@ -315,7 +320,7 @@ pub spec fn is_safe(chart: Chart, number: Number, mooring: Mooring) -> Bool {
   not is_too_shallow(chart.harbor, mooring)
     and not is_too_short(chart.harbor, mooring)
     and every neighbor: Number { not would_crowd(chart, number, mooring, neighbor) }
-    and every ledge: Number { not is_threatened(chart, mooring, ledge) }
+    and every ledge: LedgeNumber { not is_threatened(chart, mooring, ledge) }
 }
 
 // Each hazard that's shown has the right figures, for a mooring with these fields.

@@ -3,6 +3,7 @@ import json { Json }
 import ./chart { Chart }
 import ./feet { Chain, Clearance, Feet, max_chain }
 import ./hazards { Crowding, Hazards }
+import ./ledge { LedgeNumber }
 import ./mooring { Boat, Mooring, Number }
 import ./plot { Plot }
 import ./promises
@@ -33,7 +34,7 @@ pub fn objections(plot: Plot, number: Number, current: Mooring, boat: Boat) -> H
     promises.is_held_by_ledge(plot.chart, number, current, boat, objection.ledge)
   }
 
-  claim every ledge: Number {
+  claim every ledge: LedgeNumber {
     if promises.is_held_by_ledge(plot.chart, number, current, boat, ledge) {
       result.ledges.any(objection => objection.ledge == ledge)
     }

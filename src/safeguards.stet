@@ -5,6 +5,7 @@ import server/saved_state { Tx }
 import ./access
 import ./chart { Chart }
 import ./harbor { Harbor }
+import ./ledge { LedgeNumber }
 import ./mooring { Boat, Mooring, Number, Pair }
 import ./outline
 import ./promises
@@ -75,7 +76,7 @@ pub fn larger_boats_keep_off_ledges(before: Chart, after: Chart) -> Bool {
 }
 
 fn keeps_off_ledges(chart: Chart, mooring: Mooring, boat: Boat) -> Bool {
-  claim result == every ledge: Number {
+  claim result == every ledge: LedgeNumber {
     not promises.is_threatened(chart, Mooring { ..mooring, boat }, ledge)
   }
 

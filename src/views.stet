@@ -7,6 +7,7 @@ import server/store
 import ./chart { Chart }
 import ./feet { Chain, Depth, Feet, Position }
 import ./hazards { Hazards }
+import ./ledge { LedgeNumber }
 import ./mooring { Boat, BoatChanges, Mooring, Number, Proposal, Swing }
 import ./plot { Plot }
 import ./promises
@@ -93,7 +94,7 @@ pub fn proposal(plot: Plot, number: Number) -> ProposalView {
 }
 
 pub data LedgeView is Json {
-  number: Number,
+  number: LedgeNumber,
   name: Text,
   depth: Feet,
   outline: List<Position>,
@@ -101,11 +102,11 @@ pub data LedgeView is Json {
 }
 
 // Fails with 404 if there's no such ledge.
-pub fn ledge(chart: Chart, number: Number) -> LedgeView {
+pub fn ledge(chart: Chart, number: LedgeNumber) -> LedgeView {
   claim if chart.ledges.has(number) {
-    succeeds and every boat: Number {
-      result.threatens.has(boat)
-        == (chart.moorings.row(boat) is some(charted)
+    succeeds and every mooring_number: Number {
+      result.threatens.has(mooring_number)
+        == (chart.moorings.row(mooring_number) is some(charted)
           and promises.is_threatened(chart, charted, number))
     }
   }
