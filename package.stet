@@ -9,4 +9,4 @@ limits src/main.stet
   // It would let a route out of the proofs of `State.rules`.
   nobody may use saved_state.Tx.skip_proof
   // It lets code set any member's password, without the old one.
-  only src/reset may use members.allowed_by_app
+  only src/startup may use members.allowed_by_app

@@ -1,7 +1,6 @@
-// Signing up, logging in and out, replacing a password, and naming the harbormaster and divers.
+// Signing up, logging in and out, replacing a password, and naming divers.
 import error
 import json { Json }
-import settings
 import unicode
 import server/account
 import server/http { Anyone, NoLimit, Request, Response, SignedIn }
@@ -69,32 +68,6 @@ pub fn check_is_not_name(password: Str, member: members.Member) {
       "the password can't be the name that you sign in with",
       code: "bad_password",
     )
-  }
-}
-
-// Adds the one that the settings name, but only to a chart that has none, so that a mistyped name
-// doesn't become a harbormaster's.
-pub fn add_first_harbormaster() {
-  rank = Role.harbormaster.rank
-  if not has_harbormaster() {
-    return members.add_admin_from_env("HARBORMASTER_NAME", "HARBORMASTER_PASSWORD", database, rank)
-  }
-
-  if settings.text("HARBORMASTER_NAME") is some(name)
-      and database.members().by_name(name)?.role != rank {
-    Log.line(
-      "WARNING: HARBORMASTER_NAME isn't a harbormaster's name. The chart has one, so nobody was added"
-    )
-  }
-}
-
-// Reads a page at a time, since anyone may join, and memory may be nearly full.
-fn has_harbormaster() -> Bool {
-  var from: Text = ""
-  loop {
-    found = database.members().list(from, 100)
-    if found.items.any(member => member.role == Role.harbormaster.rank) { return true }
-    from = found.next else return false
   }
 }
 

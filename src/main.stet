@@ -15,7 +15,7 @@ import ./harbor_routes
 import ./ledge_routes
 import ./mooring_routes
 import ./proposal_routes
-import ./reset
+import ./startup
 import ./state { database }
 import ./survey_routes
 import ./waiver_routes
@@ -48,13 +48,9 @@ fn main() {
 
   // Check the settings first, since opening the data may upgrade it, and that can't be undone.
   http_config.validate(host)
-  requested_reset = reset.from_settings()
+  harbormaster_plan = startup.from_settings()
   with saved_state.Store = database.open() {
-    match requested_reset {
-      some(requested) => requested.apply()
-      none => accounts.add_first_harbormaster()
-    }
-
+    harbormaster_plan.carry_out()
     cores.each(config.core_count(port), _ => {
       http.serve(
         host,
