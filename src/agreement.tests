@@ -209,42 +209,62 @@ fn Run.chart_ledge(edit self, number: Int, mooring: Int) {
     == @model.chart_ledge(number, ledge)
 }
 
+// A step is drawn in proportion to its weight.
+table Step       | weight: Int {
+  propose        | 8
+  accept         | 3
+  grant_waiver   | 3
+  revoke_waiver  | 1
+  withdraw       | 1
+  haul           | 2
+  launch         | 3
+  remove_mooring | 1
+  add_mooring    | 1
+  set_owner      | 1
+  set_figure     | 1
+  set_depth      | 1
+  survey         | 2
+  chart_ledge    | 2
+  remove_ledge   | 2
+  restart        | 1
+}
+
 fn Run.step(edit self) {
   (number, other) = (@pick([1, 2, 3]), @pick([1, 2, 3]))
   if not @model.berths.has(number) { return @add(number) }
   (path, waiver_path) = ("/moorings/{number}", "/waivers/{number}/{other}")
-  match @rng.below(33) {
-    0..=7 => @propose(number)
-    8..=10 => @accept(number)
-    11..=13 => {
+  match @pick(Step.all.flat_map(step => List.filled(step.weight, step))) {
+    :propose => @propose(number)
+    :accept => @accept(number)
+    :grant_waiver => {
       clearance = @pick<Feet>([1, 5, 10, 12])
       expect @hal.put(waiver_path, json.object().put("clearance", clearance).finish()).status()
         == @model.grant(number, other, clearance)
     }
-    14 => expect @hal.delete(waiver_path).status() == @model.revoke(number, other)
-    15 => expect @as_owner(number, client => client.delete("{path}/proposal").status())
+    :revoke_waiver => expect @hal.delete(waiver_path).status() == @model.revoke(number, other)
+    :withdraw => expect @as_owner(number, client => client.delete("{path}/proposal").status())
       == @model.withdraw(number)
-    16 | 28 => expect @as_owner(number, client => client.delete("{path}/boat").status())
+    :haul => expect @as_owner(number, client => client.delete("{path}/boat").status())
       == @model.take_off(number)
-    17 => expect @hal.delete(path).status() == @model.remove(number)
-    18 => @add(number)
-    19 => @set_owner(number)
-    20 => @set_figure()
-    21 => {
+    :launch => expect @as_owner(number, client => client.post("{path}/boat/launch", "").status())
+      == @model.launch(number)
+    :remove_mooring => expect @hal.delete(path).status() == @model.remove(number)
+    :add_mooring => @add(number)
+    :set_owner => @set_owner(number)
+    :set_figure => @set_figure()
+    :set_depth => {
       depth = @pick<Feet>([28, 30, 33, 41])
       expect @hal.patch(path, json.object().put("depth", depth).finish()).status()
         == @model.set_depth(number, depth)
     }
-    22 | 23 => {
+    :survey => {
       anchor = @anchor_near(number)
       expect @diver.post("{path}/surveys", json.object().put("anchor", anchor).finish()).status()
         == @model.survey(number, anchor)
     }
-    24 | 25 => @chart_ledge(other, mooring: number)
-    26 | 27 => expect @hal.delete("/ledges/{other}").status() == @model.remove_ledge(other)
-    29..=31 => expect @as_owner(number, client => client.post("{path}/boat/launch", "").status())
-      == @model.launch(number)
-    else => {
+    :chart_ledge => @chart_ledge(other, mooring: number)
+    :remove_ledge => expect @hal.delete("/ledges/{other}").status() == @model.remove_ledge(other)
+    :restart => {
       kill()
       start([])
     }

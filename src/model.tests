@@ -1,6 +1,6 @@
-// A slow, plain chart, written from SPEC.md and NOTES.md, for agreement.tests to compare the server
-// with. It shares no code with the server, and has to stay that way. Each edit returns the status
-// that its route should.
+// A slow, plain chart, written from SPEC.md, README.md and NOTES.md, for agreement.tests to compare
+// the server with. It shares no code with the server, and has to stay that way. Each edit returns
+// the status that its route should.
 import big
 import json { Json }
 import math { tau }
@@ -192,19 +192,26 @@ pub fn Model.propose(edit self, number: Int, changes: Changes) -> Int {
   if is_accepted { 200 } else { 202 }
 }
 
-fn Changes.differences(self, boat: Boat?) -> List<Int> {
-  are_same = [
-    @name == boat?.name,
-    @length == boat?.length,
-    @draft == boat?.draft,
-    @chain == boat?.chain,
-  ]
-  @fields().filter(field => not are_same[field])
+type Field = name | length | draft | chain
+
+// The fields that it gives, and that aren't the same on this boat.
+fn Changes.differences(self, boat: Boat?) -> List<Field> {
+  @fields().filter(field => match field {
+    :name => @name != boat?.name
+    :length => @length != boat?.length
+    :draft => @draft != boat?.draft
+    :chain => @chain != boat?.chain
+  })
 }
 
-fn Changes.fields(self) -> List<Int> {
-  are_set = [@name is not none, @length is not none, @draft is not none, @chain is not none]
-  [0, 1, 2, 3].filter(field => are_set[field])
+// The fields that it gives.
+fn Changes.fields(self) -> List<Field> {
+  Field.all.filter(field => match field {
+    :name => @name is not none
+    :length => @length is not none
+    :draft => @draft is not none
+    :chain => @chain is not none
+  })
 }
 
 pub fn Model.accept(edit self, number: Int, offer: (List<Int>, Feet)?) -> Int {
