@@ -319,8 +319,8 @@ These are proved of the reply for one mooring, proposal or ledge, before it's wr
 - They trust the store, and who the caller is and what role they have. They say nothing of a call
   that panics or runs out of time.
 - An edit that's allowed above is still refused if it would pass the chart's limit of moorings,
-  waivers or ledges, or if the store is full. A survey is then recorded only while a small reserve
-  lasts.
+  waivers or ledges, or if the store is full. A survey is still recorded on a full store, but only
+  while a small reserve lasts.
 - It's only tested that a route makes the edit that was asked for and sends its result, and that a
   list leaves nothing out. So a mooring's hazards are proved, but not that `GET /hazards` lists every
   mooring that has one.
